@@ -1,0 +1,76 @@
+// Puts a race's athletes in order, and gives them their places.
+must not panic
+
+import ./timing { Column, Thousandths }
+
+pub type Lane = Int where 1 <= it <= 255
+
+pub type Athlete = Text where not it.is_blank() and it.size <= 400
+
+// Who is in a lane.
+pub data Entry { lane: Lane, athlete: Athlete }
+
+// Where in the scan a torso reached the line, and the raw time of that column.
+pub data Crossing { column: Column, time: Thousandths }
+
+// An athlete with no crossing did not finish.
+pub data Run { entry: Entry, crossing: Crossing? }
+
+// A line of the result. Only a finisher has a place.
+pub data Standing { run: Run, place: Int? }
+
+// The order as the rules give it: by official time, then by thousandths, and finishers first.
+pub spec fn beats(a: Run, b: Run) -> Bool {
+  match (a.crossing, b.crossing) {
+    (some(x), some(y)) => {
+      (x_official, y_official) = ((x.time + 9) / 10, (y.time + 9) / 10)
+      x_official < y_official or (x_official == y_official and x.time < y.time)
+    }
+    (some(_), none) => true
+    (none, _) => false
+  }
+}
+
+// Rounding up keeps times in order, so the thousandths alone decide.
+fn Run.sort_time(self) -> Int { @crossing?.time else Int.max_value() }
+
+fn place_of(run: Run, runs: [Run]) -> Int? {
+  claim (result is none) == (run.crossing is none)
+  claim if result is some(place) { place == 1 + runs.count(other => beats(other, run)) }
+
+  if run.crossing is none { return none }
+  1 + runs.count(other => other.sort_time() < run.sort_time())
+}
+
+// Returns the runs in finishing order. A dead heat shares its place, and uses up the next one, as
+// in 1, 2, 2, 4. Those who tie, or didn't finish, are listed by lane.
+pub fn rank(runs: [Run]) -> List<Standing> {
+  claim is_permutation(result.map(standing => standing.run), runs)
+  claim every standing in result {
+    match standing.place {
+      some(place) => standing.run.crossing is not none
+        and place == 1 + runs.count(other => beats(other, standing.run))
+      none => standing.run.crossing is none
+    }
+  }
+
+  claim every later in 0..result.size {
+    every earlier in 0..later { not beats(result[later].run, result[earlier].run) }
+  }
+
+  runs
+    .sorted_by(run => (run.sort_time(), run.entry.lane))
+    .map(run => Standing { run, place: place_of(run, runs) })
+}
+
+// What an athlete would protest, whatever formula gives the places.
+pub proof fn places_follow_times(runs: [Run]) {
+  claim every a in rank(runs) {
+    every b in rank(runs) {
+      if (a.run.crossing, b.run.crossing, a.place, b.place)
+          is (some(x), some(y), some(p), some(q)) {
+        (x.time < y.time) == (p < q) and (x.time == y.time) == (p == q)
+      }
+    }
+  }
+}
