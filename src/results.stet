@@ -3,7 +3,8 @@ import error
 import json { Json }
 import server/http { Anyone }
 import server/verbs { Verbs }
-import ./state { database, RaceNumber }
+import ./scans { RaceNumber }
+import ./state { database }
 
 pub fn add_routes(edit router: http.Router<Text>) { router.read("GET /races/:number", show) }
 

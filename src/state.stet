@@ -1,8 +1,7 @@
 // The stored data, and the rules that every change to it follows.
 import server/saved_state { Tx }
 import server/store
-
-pub type RaceNumber = Int where 1 <= it <= 65_535
+import ./scans { RaceNumber }
 
 pub data Race { resolved_at: Moment }
 
