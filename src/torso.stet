@@ -1,0 +1,111 @@
+// Finds the column where an athlete's torso reaches the line.
+//
+// From above, a torso is wider than a head, an arm or a leg, and it stays on the line for longer
+// than a camera's flash does. So a torso is whatever covers a quarter of a lane for a hundredth of
+// a second. In a lane of 1.22 m that's 30 cm across, and at a sprint about 12 cm from front to
+// back.
+must not panic
+
+import ./scans { Band, Scan }
+import ./timing { Column }
+
+// A pixel has to differ from the background by this much, so that the sensor's noise is ignored.
+const min_contrast = 32
+
+fn is_covered(pixel: u8, background: u8) -> Bool { (Int(pixel) - background).abs() >= min_contrast }
+
+// How many of the rows before `end` are covered.
+spec fn covered_before(pixels: [u8], background: [u8], end: Int) -> Int {
+  if end <= 0 or end > pixels.size or end > background.size { return 0 }
+  is_last_covered = (Int(pixels[end - 1]) - background[end - 1]).abs() >= 32
+  covered_before(pixels, background, end - 1) + if is_last_covered { 1 } else { 0 }
+}
+
+// Whether a quarter of a lane is covered, in the stretch of its rows that ends at `end`. The
+// stretch is a 32nd of a lane longer than that, so that a stripe on a vest doesn't hide a torso.
+spec fn is_wide_before(pixels: [u8], background: [u8], end: Int) -> Bool {
+  start = end - (pixels.size + 3) / 4 - pixels.size / 32
+  covered = covered_before(pixels, background, end) - covered_before(pixels, background, start)
+  covered * 4 >= pixels.size
+}
+
+spec fn has_wide_stretch(pixels: [u8], background: [u8]) -> Bool {
+  any end in 1..=pixels.size { is_wide_before(pixels, background, end) }
+}
+
+// Takes one lane's part of a column, and the same part of the background.
+fn is_torso_wide(pixels: [u8], background: [u8]) -> Bool {
+  require pixels.size == background.size
+  claim result == has_wide_stretch(pixels, background)
+
+  needed = pixels.size.ceil_div(4)
+  stretch = needed + pixels.size / 32
+  var covered = 0
+  for row in 0..pixels.size {
+    invariant covered
+      == covered_before(pixels, background, row) - covered_before(pixels, background, row - stretch)
+    invariant every end in 1..=row { not is_wide_before(pixels, background, end) }
+
+    if is_covered(pixels[row], background[row]) { covered += 1 }
+    if row >= stretch and is_covered(pixels[row - stretch], background[row - stretch]) {
+      covered -= 1
+    }
+
+    prove is_wide_before(pixels, background, row + 1) == (covered >= needed)
+    if covered >= needed { return true }
+  }
+
+  false
+}
+
+spec fn is_wide_at(scan: Scan, band: Band, column: Int) -> Bool {
+  (top, bottom) = (Int(band.first_row), Int(band.first_row) + band.rows)
+  0 <= column < scan.columns
+    and bottom <= scan.background.size
+    and has_wide_stretch(scan.column(column)[top..bottom], scan.background[top..bottom])
+}
+
+// Whether the lane shows a torso's width for a hundredth of a second, from this column on.
+pub spec fn shows_torso(scan: Scan, band: Band, column: Int) -> Bool {
+  every later in column..column + (scan.timebase.columns_per_second + 99) / 100 {
+    is_wide_at(scan, band, later)
+  }
+}
+
+// `cut_off` means that a torso was already on the line when the scan started, or that the scan ends
+// too soon to tell if something is one. Either a time or "did not finish" could then be false.
+pub type Sighting = crossed(Column) | nobody | cut_off
+
+pub fn find(scan: Scan, band: Band) -> Sighting {
+  require scan.bands.has(band)
+  claim match result {
+    :crossed(column) => column > 0
+      and shows_torso(scan, band, column)
+      and every earlier in 0..column { not shows_torso(scan, band, earlier) }
+    :nobody => not is_wide_at(scan, band, scan.columns - 1)
+      and every column in 0..scan.columns { not shows_torso(scan, band, column) }
+    :cut_off => shows_torso(scan, band, 0)
+      or (is_wide_at(scan, band, scan.columns - 1)
+        and every column in 0..scan.columns { not shows_torso(scan, band, column) })
+  }
+
+  (top, bottom) = (Int(band.first_row), Int(band.first_row) + band.rows)
+  columns_needed = scan.timebase.columns_per_second.ceil_div(100)
+  var start = 0  // Every column from here to the current one is wide enough.
+  for column in 0..Int(scan.columns) {
+    invariant 0 <= start <= column < start + columns_needed
+    invariant every wide in start..column { is_wide_at(scan, band, wide) }
+    invariant not is_wide_at(scan, band, start - 1)
+    invariant every earlier in 0..start { not shows_torso(scan, band, earlier) }
+
+    if not is_torso_wide(scan.column(column)[top..bottom], scan.background[top..bottom]) {
+      prove not is_wide_at(scan, band, column)
+      start = column + 1
+    } else if column + 1 - start == columns_needed {
+      return if start == 0 { :cut_off } else { :crossed(start) }
+    }
+  }
+
+  prove not is_wide_at(scan, band, scan.columns)
+  if start < scan.columns { :cut_off } else { :nobody }
+}
