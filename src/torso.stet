@@ -72,21 +72,26 @@ pub spec fn shows_torso(scan: Scan, band: Band, column: Int) -> Bool {
   }
 }
 
-// `cut_off` means that a torso was already on the line when the scan started, or that the scan ends
-// too soon to tell if something is one. Either a time or "did not finish" could then be false.
+// Whether a torso was already on the line when the scan started, or the scan ends too soon to tell
+// if something is the first one. Either a time or "did not finish" could then be false.
+pub spec fn is_cut_off(scan: Scan, band: Band) -> Bool {
+  shows_torso(scan, band, 0)
+    or (is_wide_at(scan, band, scan.columns - 1)
+      and every column in 0..scan.columns { not shows_torso(scan, band, column) })
+}
+
 pub type Sighting = crossed(Column) | nobody | cut_off
 
 pub fn find(scan: Scan, band: Band) -> Sighting {
   require scan.bands.has(band)
-  claim match result {
-    :crossed(column) => column > 0
-      and shows_torso(scan, band, column)
+  claim (result is :cut_off) == is_cut_off(scan, band)
+  claim if result is :crossed(column) {
+    shows_torso(scan, band, column)
       and every earlier in 0..column { not shows_torso(scan, band, earlier) }
-    :nobody => not is_wide_at(scan, band, scan.columns - 1)
-      and every column in 0..scan.columns { not shows_torso(scan, band, column) }
-    :cut_off => shows_torso(scan, band, 0)
-      or (is_wide_at(scan, band, scan.columns - 1)
-        and every column in 0..scan.columns { not shows_torso(scan, band, column) })
+  }
+
+  claim if result is :nobody {
+    every column in 0..scan.columns { not shows_torso(scan, band, column) }
   }
 
   (top, bottom) = (Int(band.first_row), Int(band.first_row) + band.rows)
@@ -102,10 +107,14 @@ pub fn find(scan: Scan, band: Band) -> Sighting {
       prove not is_wide_at(scan, band, column)
       start = column + 1
     } else if column + 1 - start == columns_needed {
+      prove shows_torso(scan, band, start)
+      prove is_cut_off(scan, band) == (start == 0)
       return if start == 0 { :cut_off } else { :crossed(start) }
     }
   }
 
   prove not is_wide_at(scan, band, scan.columns)
+  prove not shows_torso(scan, band, 0)
+  prove is_wide_at(scan, band, scan.columns - 1) == (start < scan.columns)
   if start < scan.columns { :cut_off } else { :nobody }
 }

@@ -1,0 +1,86 @@
+// Turns a scan and its lane assignments into a result.
+must not panic
+
+import ./ranking { Crossing, Entry, Lane, Run, Standing }
+import ./scans { Scan }
+import ./torso
+
+// Why a race can't be judged from this upload.
+pub type Refusal = repeated(Lane) | not_in_scan(Lane) | cut_off(Lane)
+
+// Whether this is what the scan shows in the athlete's lane.
+spec fn is_true_to(scan: Scan, run: Run) -> Bool {
+  any band in scan.bands {
+    band.lane == run.entry.lane and match run.crossing {
+      some(Crossing { column, time }) => time == scan.timebase.time_of(column)
+        and torso.shows_torso(scan, band, column)
+        and every earlier in 0..column { not torso.shows_torso(scan, band, earlier) }
+      none => every column in 0..scan.columns { not torso.shows_torso(scan, band, column) }
+    }
+  }
+}
+
+// Whether the scan has no rows for this lane, or cuts off what may be a torso in it.
+spec fn is_unclear(scan: Scan, lane: Lane) -> Bool {
+  scan.bands.all(band => band.lane != lane)
+    or any band in scan.bands { band.lane == lane and torso.is_cut_off(scan, band) }
+}
+
+fn run_of(scan: Scan, entry: Entry) -> Run fails Refusal {
+  claim if succeeds { result.entry == entry and is_true_to(scan, result) }
+  claim if fails refusal {
+    refusal is :not_in_scan(lane) | :cut_off(lane) and lane == entry.lane and is_unclear(scan, lane)
+  }
+
+  band = scan.bands.first_where(band => band.lane == entry.lane)
+    else fail Refusal.not_in_scan(entry.lane)
+  match torso.find(scan, band) {
+    :crossed(column) => {
+      Run { entry, crossing: Crossing { column, time: scan.timebase.time_of(column) } }
+    }
+    :nobody => Run { entry, crossing: none }
+    :cut_off => fail Refusal.cut_off(entry.lane)
+  }
+}
+
+spec fn is_fair_refusal(scan: Scan, entries: [Entry], refusal: Refusal) -> Bool {
+  match refusal {
+    :repeated(lane) => entries.count(entry => entry.lane == lane) > 1
+    :not_in_scan(lane) | :cut_off(lane) =>
+      entries.any(entry => entry.lane == lane) and is_unclear(scan, lane)
+  }
+}
+
+pub fn resolve(scan: Scan, entries: [Entry]) -> List<Standing> fails Refusal {
+  claim if succeeds {
+    is_permutation(result.map(standing => standing.run.entry), entries)
+  }
+
+  claim if succeeds {
+    every entry in entries { entries.count(other => other.lane == entry.lane) <= 1 }
+  }
+
+  claim if succeeds {
+    every standing in result { is_true_to(scan, standing.run) }
+  }
+
+  claim if fails refusal { is_fair_refusal(scan, entries, refusal) }
+
+  for entry in entries {
+    if entries.count(other => other.lane == entry.lane) > 1 { fail Refusal.repeated(entry.lane) }
+  }
+
+  var runs = List<Run>()
+  for at, entry in entries {
+    invariant runs.map(run => run.entry) == entries[..at]
+    invariant every run in runs { is_true_to(scan, run) }
+
+    runs.push(run_of(scan, entry))
+  }
+
+  standings = ranking.rank(runs)
+  proof permutation_map(standings.map(standing => standing.run), runs, run => run.entry)
+  prove standings.map(standing => standing.run).map(run => run.entry)
+    == standings.map(standing => standing.run.entry)
+  standings
+}

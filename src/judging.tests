@@ -1,0 +1,39 @@
+import ./fake_camera { Patch, Shot, runner }
+
+fn judge(shot: Shot, lanes: [Lane]) -> List<Standing> {
+  resolve(scans.decode(shot.file()), lanes.map(lane => Entry { lane, athlete: "Runner {lane}" }))
+}
+
+test "a lane that's named twice, isn't in the scan or is cut off refuses the race" {
+  shot = Shot { patches: runner(1, 200) + runner(2, -5) }
+  expect judge(shot, [1, 3, 1]) fails :repeated(1)
+  expect judge(shot, [1, 5]) fails :not_in_scan(5)
+  expect judge(shot, [1, 2]) fails :cut_off(2)
+}
+
+test "someone in a lane that isn't named takes nobody's place" {
+  [standing] = judge(Shot { patches: runner(1, 200) + runner(2, 100) }, [1]) else panic("one lane")
+  expect standing.place == 1 and standing.run.crossing == Crossing { column: 200, time: 9_600 }
+}
+
+// The range is small, so that ties are common.
+type NearColumn = Int where 80 <= it <= 100
+
+test "the result is the race that was drawn" (drawn: [NearColumn?; 4]) {
+  var patches = List<Patch>()
+  for index, column in drawn {
+    if column is some(at) { patches += runner(index + 1, at) }
+  }
+
+  // Two columns make a thousandth, and half of one is rounded up.
+  times = drawn.map(column => column.map(at => 9_500 + (at + 1) / 2))
+  standings = judge(Shot { columns: 160, patches }, [3, 1, 4, 2])
+  expect standings.map(standing => standing.run.entry.lane).sorted() == [1, 2, 3, 4]
+  for Standing { run, place } in standings {
+    time = times[run.entry.lane - 1]
+    expect run.entry.athlete == "Runner {run.entry.lane}"
+    expect run.crossing?.column == drawn[run.entry.lane - 1] and run.crossing?.time == time
+    expect place
+      == time.map(own => 1 + times.count(other => other is some(theirs) and theirs < own))
+  }
+}
