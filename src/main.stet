@@ -9,10 +9,12 @@ import server/config
 import server/http
 import server/members
 import server/saved_state
+import ./officials
 import ./results
 import ./state { database }
 
 fn add_routes(edit router: http.Router<Text>) {
+  officials.add_routes(edit router)
   results.add_routes(edit router)
   router.health("/healthz", () => true)
 }
@@ -25,11 +27,12 @@ fn main() {
   system.private_file_modes()  // so that this machine's other users can't read what it saves
   host = settings.host("HOST") else "127.0.0.1"
   port = settings.port("PORT") else 8080
-  http_config = http.Config { max_body: 65_536 }
+  http_config = http.Config { max_body: 65_536, staff_role: officials.role }
 
   // Check the settings first, since opening the data may upgrade it, and that can't be undone.
   http_config.validate(host)
   with saved_state.Store = database.open() {
+    members.add_admin_from_env("OFFICIAL_NAME", "OFFICIAL_PASSWORD", database, officials.role)
     cores.each(config.core_count(port), _ => {
       http.serve(
         host,
