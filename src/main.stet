@@ -4,6 +4,7 @@
 import cores
 import settings
 import system
+import server/attachments
 import server/auth
 import server/config
 import server/http
@@ -12,10 +13,12 @@ import server/saved_state
 import ./officials
 import ./results
 import ./state { database }
+import ./uploads
 
 fn add_routes(edit router: http.Router<Text>) {
   officials.add_routes(edit router)
   results.add_routes(edit router)
+  uploads.add_routes(edit router)
   router.health("/healthz", () => true)
 }
 
@@ -29,9 +32,12 @@ fn main() {
   port = settings.port("PORT") else 8080
   http_config = http.Config { max_body: 65_536, staff_role: officials.role }
 
+  // Evidence is never deleted, so only the disk limits how much of it there is.
+  files = attachments.Options { max_bytes_per_owner: system.no_limit }
+
   // Check the settings first, since opening the data may upgrade it, and that can't be undone.
   http_config.validate(host)
-  with saved_state.Store = database.open() {
+  with saved_state.Store = database.open(saved_state.Options { files }) {
     members.add_admin_from_env("OFFICIAL_NAME", "OFFICIAL_PASSWORD", database, officials.role)
     cores.each(config.core_count(port), _ => {
       http.serve(

@@ -1,6 +1,9 @@
 // These tests run the real server on a simulated network, disk and clock.
 import json
-import server/scenarios { Reply, TestClient, anonymous, as_user }
+import multipart { Part }
+import tasks
+import server/scenarios { Reply, TestClient, anonymous, as_user, wait }
+import ./fake_camera { Shot, runner }
 
 fn with_server(scene: fn()) {
   scenarios.run(main, settings: ["OFFICIAL_NAME=judge", "OFFICIAL_PASSWORD=a long password"], scene)
@@ -65,5 +68,140 @@ test "logging out or changing the password ends a session" with scenarios {
     expect as_user("judge").with_login(changed).get("/keys").status() == 200
     expect log_in("a long password").status() == 401
     expect log_in("a longer password").status() == 200
+  })
+}
+
+fn camera() -> TestClient { holder_of(official().post("/keys", new_key)) }
+
+// Lanes 2 and 4 cross at 9.7840 and 9.7835, lane 1 at 9.7895, and lane 3 never does.
+fn final(race: u16) -> Shot {
+  patches = runner(1, 179) + runner(2, 168) + runner(4, 167)
+  Shot { race, start_micros: 9_700_000, columns: 240, patches }
+}
+
+const finalists: List<Text> = ["1:Ann Lee", "2:Bo Ek", "3:Cy Orr", "4:Di Núñez"]
+
+fn post_form(client: TestClient, parts: [Part]) -> Reply {
+  form = multipart.encode(parts)
+  client.with_header("content-type", form.content_type).call_with_bytes("POST", "/races", form.body)
+}
+
+fn upload(client: TestClient, race: Str, lanes: [Text], file: [u8]) -> Reply {
+  var parts: List<Part> = [:field("race", race), :file("scan", "race.scan", "", file)]
+  for lane in lanes { parts.push(:field("lane", lane)) }
+  post_form(client, parts)
+}
+
+fn upload_final(client: TestClient, race: u16) -> Reply {
+  upload(client, "{race}", finalists, final(race).file())
+}
+
+test "an upload is judged, and anyone can read its result" with scenarios {
+  with_server(() => {
+    reply = upload_final(camera(), 7)
+    expect reply.status() == 201 and reply.int_at("race") == 7
+    expect reply.int_at("results.size") == 4
+    expected = [
+      `{"place":1,"lane":2,"athlete":"Bo Ek","status":"finished","time":"9.79","raw_time":"9.784","dead_heat":true,"column":168}`,
+      `{"place":1,"lane":4,"athlete":"Di Núñez","status":"finished","time":"9.79","raw_time":"9.784","dead_heat":true,"column":167}`,
+      `{"place":3,"lane":1,"athlete":"Ann Lee","status":"finished","time":"9.79","raw_time":"9.790","dead_heat":false,"column":179}`,
+      `{"place":null,"lane":3,"athlete":"Cy Orr","status":"did_not_finish","time":null,"raw_time":null,"dead_heat":false,"column":null}`,
+    ]
+    for index, line in expected { expect reply.json_at("results.{index}") == line }
+    expect anonymous().get("/races/7").body == reply.body
+  })
+}
+
+test "two who didn't finish aren't in a dead heat" with scenarios {
+  with_server(() => {
+    reply = upload(camera(), "1", finalists, Shot { columns: 10 }.file())
+    expect reply.int_at("results.size") == 4 and not reply.body.contains(`"dead_heat":true`)
+  })
+}
+
+test "only a key that hasn't been revoked can upload" with scenarios {
+  with_server(() => {
+    judge = official()
+    key = judge.post("/keys", new_key)
+    expect upload_final(holder_of(key), 1).status() == 201
+    _ = judge.delete("/keys/{key.text_at("id")}")
+
+    forger = anonymous().with_header("authorization", "Bearer key_1234")
+    for client in [anonymous(), forger, judge, holder_of(key)] {
+      expect upload_final(client, 2).status() == 401
+    }
+
+    expect anonymous().get("/races/2").status() == 404
+  })
+}
+
+fn names_field(reply: Reply, field: Str) -> Bool {
+  reply.status() == 400 and reply.text_at("field") == field
+}
+
+test "a malformed form is refused, and its field is named" with scenarios {
+  with_server(() => {
+    (station, file) = (camera(), final(1).file())
+    for race in ["", "0", "65536", "one"] {
+      expect names_field(upload(station, race, finalists, file), "race")
+    }
+
+    for lane in ["Ann", "1", "1: ", "0:Ann", "256:Ann", "1:{"a".repeat(401)}"] {
+      expect names_field(upload(station, "1", ["2:Bo", lane], file), "lane")
+    }
+
+    expect names_field(upload(station, "1", [], file), "lane")
+    fields: List<Part> = [:field("race", "1"), :field("lane", "1:Ann")]
+    scan = Part.file("scan", "a", "", file)
+    expect names_field(post_form(station, fields), "scan")
+    expect names_field(post_form(station, fields + [scan, scan]), "scan")
+    expect names_field(post_form(station, fields + [:file("photo", "a", "", file)]), "scan")
+    expect names_field(post_form(station, fields + [scan, :field("lanes", "2:Bo")]), "lanes")
+    expect anonymous().get("/races/1").status() == 404
+  })
+}
+
+fn is_refused(reply: Reply, code: Str) -> Bool {
+  reply.status() == 422 and reply.text_at("error") == code
+}
+
+test "a race that can't be judged is refused, and can be sent again" with scenarios {
+  with_server(() => {
+    (station, file) = (camera(), final(1).file())
+    late_start = Shot { ..final(1), patches: runner(2, -5) }.file()
+    expect is_refused(upload(station, "1", finalists, file[..file.size - 1]), "bad_scan")
+    expect is_refused(upload(station, "1", finalists, final(2).file()), "wrong_race")
+    expect is_refused(upload(station, "1", ["1:Ann", "1:Bo"], file), "repeated_lane")
+    expect is_refused(upload(station, "1", ["1:Ann", "5:Bo"], file), "missing_lane")
+    expect is_refused(upload(station, "1", finalists, late_start), "cut_off")
+    expect upload_final(station, 1).status() == 201
+  })
+}
+
+test "the same upload gets the first result, and a different one can't replace it" with scenarios {
+  with_server(() => {
+    station = camera()
+    first = upload_final(station, 1)
+    wait(1m)
+    again = upload(station, "1", finalists.reversed(), final(1).file())
+    expect again.status() == 200 and again.body == first.body
+
+    longer = Shot { ..final(1), columns: 241 }
+    expect upload(station, "1", finalists, longer.file()).status() == 409
+    expect upload(station, "1", finalists[1..], final(1).file()).status() == 409
+    expect anonymous().get("/races/1").body == first.body
+  })
+}
+
+test "when two uploads compete for a race, just one becomes its result" with scenarios {
+  with_server(() => {
+    (station, file) = (camera(), final(1).file())
+    replies = simulate(
+      only: [],
+      () => tasks.map_index(2, i => upload(station, "1", ["1:Runner {i}"], file)),
+    )
+    expect replies.map(reply => reply.status()).sorted() == [201, 409]
+    stored = anonymous().get("/races/1")
+    expect replies.any(reply => reply.body == stored.body)
   })
 }
