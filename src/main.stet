@@ -10,12 +10,14 @@ import server/config
 import server/http
 import server/members
 import server/saved_state
+import ./evidence
 import ./officials
 import ./results
 import ./state { database }
 import ./uploads
 
 fn add_routes(edit router: http.Router<Text>) {
+  evidence.add_routes(edit router)
   officials.add_routes(edit router)
   results.add_routes(edit router)
   uploads.add_routes(edit router)

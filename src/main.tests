@@ -1,8 +1,10 @@
 // These tests run the real server on a simulated network, disk and clock.
+import codec
 import json
 import multipart { Part }
+import sha256
 import tasks
-import server/scenarios { Reply, TestClient, anonymous, as_user, wait }
+import server/scenarios { Reply, TestClient, anonymous, as_user, day, power_loss, start, wait }
 import ./fake_camera { Shot, runner }
 
 fn with_server(scene: fn()) {
@@ -203,5 +205,46 @@ test "when two uploads compete for a race, just one becomes its result" with sce
     expect replies.map(reply => reply.status()).sorted() == [201, 409]
     stored = anonymous().get("/races/1")
     expect replies.any(reply => reply.body == stored.body)
+  })
+}
+
+test "only an official can download a scan, and it's the file that was judged" with scenarios {
+  with_server(() => {
+    (judge, station) = (official(), camera())
+    result = upload_final(station, 7)
+    expect upload(station, "7", finalists, Shot { race: 7 }.file()).status() == 409
+    power_loss()
+    start([])
+    wait(day / 2)
+
+    file = judge.get("/races/7/scan").bytes()
+    expect file == final(7).file()
+    expect codec.hex(sha256.sha256(file)) == result.text_at("scan_sha256")
+    expect judge.get("/races/8/scan").status() == 404
+    for client in [anonymous(), station] { expect client.get("/races/7/scan").status() == 401 }
+  })
+}
+
+// This runs many times, with a crash, a power loss or a disk fault at each write in turn.
+test "whatever fails, an accepted race is kept, and no result is without its scan" with scenarios {
+  with_server(() => {
+    (judge, station) = (official(), camera())
+    races: [u16; 2] = [1, 2]
+    replies = simulate(() => tasks.map(races, race => upload_final(station, race)))
+    wait(10s)  // An upload whose connection was reset may still be on its way to the disk.
+
+    for index, race in races {
+      stored = anonymous().get("/races/{race}")
+      if replies[index].end is :status(201) { expect stored.body == replies[index].body }
+
+      // The station can't tell whether a race with no reply was saved, so it sends it again.
+      expect upload_final(station, race).status() == if stored.status() == 200 { 200 } else { 201 }
+    }
+
+    power_loss()
+    start([])
+    for race in races {
+      expect judge.get("/races/{race}/scan").bytes() == final(race).file()
+    }
   })
 }
