@@ -10,6 +10,7 @@ import server/config
 import server/http
 import server/members
 import server/saved_state
+import ./board
 import ./evidence
 import ./officials
 import ./results
@@ -17,6 +18,7 @@ import ./state { database }
 import ./uploads
 
 fn add_routes(edit router: http.Router<Text>) {
+  board.add_routes(edit router)
   evidence.add_routes(edit router)
   officials.add_routes(edit router)
   results.add_routes(edit router)

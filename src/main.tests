@@ -4,7 +4,9 @@ import json
 import multipart { Part }
 import sha256
 import tasks
-import server/scenarios { Reply, TestClient, anonymous, as_user, day, power_loss, start, wait }
+import server/scenarios {
+  Reply, TestClient, anonymous, as_user, day, move_clock, power_loss, start, wait,
+}
 import ./fake_camera { Shot, runner }
 
 fn with_server(scene: fn()) {
@@ -246,5 +248,40 @@ test "whatever fails, an accepted race is kept, and no result is without its sca
     for race in races {
       expect judge.get("/races/{race}/scan").bytes() == final(race).file()
     }
+  })
+}
+
+test "the page shows places, times, close finishes and who didn't finish" with scenarios {
+  with_server(() => {
+    expect anonymous().get("/").contains("No results yet.")
+    station = camera()
+    _ = upload_final(station, 1)
+    _ = upload(station, "2", ["1:<b>Eve</b>"], final(2).file())
+
+    shown = anonymous().get("/").body.replace("</td><td>", "|")
+    expect shown.contains("=1|2|Bo Ek|9.79|(9.784)<")
+    expect shown.contains(">3|1|Ann Lee|9.79|(9.790)<")
+    expect shown.contains(">|3|Cy Orr|DNF|<")
+    expect shown.contains(">1|1|&lt;b&gt;Eve&lt;/b&gt;|9.79|<")
+  })
+}
+
+fn captions(page: Reply) -> List<Text> {
+  page.body.split_text("<caption>").list()[1..].map(rest => "{rest.cut('<').0}")
+}
+
+test "the page starts with the latest race, and links to earlier ones" with scenarios {
+  with_server(() => {
+    station = camera()
+    arrivals: List<u16> = [5, 12, 1, 2, 3, 4, 6, 7, 8, 10, 11, 9]
+    for race in arrivals {
+      expect upload_final(station, race).status() == 201
+      move_clock(-1h)
+    }
+
+    first = anonymous().get("/")
+    expect captions(first) == arrivals[2..].reversed().map(race => "Race {race}")
+    link = (first.body.cut_text("href='").1 else "").cut('\'').0
+    expect captions(anonymous().get(link)) == ["Race 12", "Race 5"]
   })
 }

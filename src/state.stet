@@ -5,10 +5,23 @@ import server/store
 import ./ranking { Standing }
 import ./scans { RaceNumber }
 
-// The scan file is kept for as long as its row is.
-pub data Race { resolved_at: Moment, scan: attachments.File, standings: List<Standing> }
+pub data Race {
+  arrival: Int,  // How many races were resolved before this one. Unlike a clock, it can't go back.
+  resolved_at: Moment,
+  scan: attachments.File,  // The file is kept for as long as its row is.
+  standings: List<Standing>,
+}
 
-pub type State { pub races: store.Table<RaceNumber, Race> = store.Table() }
+pub data RaceIndexes { arrival: store.Index<Int> }
+
+pub RaceIndexes is store.Indexes<RaceNumber, Race> {
+  fn add_keys(edit self, _number: RaceNumber, race: Race) { @arrival.add_unique(race.arrival) }
+}
+
+pub type State {
+  pub races: store.Table<RaceNumber, Race, store.InMemory, RaceIndexes> = store.Table(),
+}
+
 pub State is store.Tables
 
 pub const database = saved_state.Database<State>.new()

@@ -1,7 +1,7 @@
 // These break the rules on purpose. No route does, so nothing else would notice a weakened rule.
 
-fn race(seconds: Int) -> Race {
-  Race { resolved_at: Moment.from_seconds(seconds), scan: attachments.fake_file(), standings: [] }
+fn race(arrival: Int) -> Race {
+  Race { arrival, resolved_at: Moment.epoch(), scan: attachments.fake_file(), standings: [] }
 }
 
 // Whether the rules let `caller` make this edit to a State that has race 1.
@@ -15,11 +15,11 @@ fn is_allowed(caller: Str, make_edit: fn(edit State)) -> Bool {
 }
 
 test "a race can be added, but never changed or removed" {
-  expect is_allowed("key:1", state => state.races.insert(2, race(60)))
-  expect not is_allowed("key:1", state => state.races.put(1, race(60)))
+  expect is_allowed("key:1", state => state.races.insert(2, race(1)))
+  expect not is_allowed("key:1", state => state.races.put(1, race(1)))
   expect not is_allowed("key:1", state => state.races.remove(1))
 }
 
 test "neither an official nor an anonymous caller can add a race" {
-  expect not is_allowed(each("judge", ""), state => state.races.insert(2, race(60)))
+  expect not is_allowed(each("judge", ""), state => state.races.insert(2, race(1)))
 }
