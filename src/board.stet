@@ -2,14 +2,34 @@
 import markup
 import server/http { Anyone, Request, Response }
 import server/page
+import server/updates
 import server/verbs { Verbs }
 import ./results { LaneView, RaceView }
 import ./state { database }
 
 const races_per_page = 10
 const style: Html = embed "board_style.html"
+const script: Literal = embed "board.js"
 
-pub fn add_routes(edit router: http.Router<Text>) { router.read("GET /", show) }
+pub fn add_routes(edit router: http.Router<Text>) {
+  router.read("GET /", show)
+  router.read("GET /board.js", (_: Anyone) => http.asset("text/javascript; charset=utf-8", script))
+  router.stream("GET /events", watch)
+}
+
+fn watch(_: Anyone, edit out: http.Stream, request: Request) {
+  // Streams are counted by address, and everyone on the stadium's network may share one.
+  options = updates.Options { max_per_caller: 1_000 }
+
+  // A race is never changed or removed, so their count rises with every change to the page.
+  updates.notify_on_change(
+    request,
+    "",
+    edit out,
+    options,
+    () => some(database.state().races.size()),
+  )
+}
 
 data Position is http.Query { from: Text = "" }
 
@@ -38,6 +58,7 @@ fn show(_: Anyone, request: Request, position: Position) -> Response {
     <meta name="viewport" content="width=device-width, initial-scale=1">
     <title>Results</title>
     {style}
+    <script src="/board.js" defer></script>
     <h1>Results</h1>
     <main>{tables}{link}</main>
     </html>

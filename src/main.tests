@@ -285,3 +285,22 @@ test "the page starts with the latest race, and links to earlier ones" with scen
     expect captions(anonymous().get(link)) == ["Race 12", "Race 5"]
   })
 }
+
+test "every open page is told when a race is resolved, and only then" with scenarios {
+  with_server(() => {
+    station = camera()
+    expect anonymous().get("/").body.contains(`<script src="/board.js"`)
+    expect anonymous().get("/board.js").body.contains(`EventSource("/events")`)
+    screens = [anonymous().stream("/events"), anonymous().stream("/events")]
+    for screen in screens { expect screen.next(1s).contains("changed") }
+
+    for race in [u16(1), 2] {
+      expect upload_final(station, race).status() == 201
+      for screen in screens { expect screen.next(1s).contains("changed") }
+    }
+
+    expect upload_final(station, 2).status() == 200
+    expect upload(station, "3", finalists, "junk").status() == 422
+    expect screens[0].read_for(5s).is_empty()
+  })
+}
