@@ -1,0 +1,89 @@
+// Sends the built server the largest race that its limits allow, kills it, and checks that the
+// result and the scan were kept. The environment has the server in PROGRAM and its address in URL.
+import exec
+import json { Json }
+import multipart { Part }
+import settings
+import web
+import /src/fake_camera { Patch, Shot }
+
+data Session is Json { token: Text }
+data Key is Json { key: Text }
+data Line is Json { place: Int, lane: Int, raw_time: Text }
+data Result is Json { results: List<Line> }
+
+const lanes = 255
+const lane_rows = 16
+const columns = (1 << 28) / (lanes * lane_rows)
+
+// Noise can't be packed, so this much of it makes a file of almost 128 MiB.
+const noisy_pixels = 127 << 20
+
+fn start() -> exec.Child {
+  program = settings.program("PROGRAM") else panic("PROGRAM isn't set")
+  options = exec.Start {
+    output: :pipe,
+    error: :inherit,
+    settings: [
+      exec.EnvVar { name: "OFFICIAL_NAME", value: "judge" },
+      exec.EnvVar { name: "OFFICIAL_PASSWORD", value: "a long password" },
+    ],
+    overrides: exec.any_environment(),
+  }
+
+  :started(server) = exec.start(program, options) else panic("the server didn't start")
+  if Exec.stream(server, :output)?.next() is none { panic("the server didn't start") }
+  server
+}
+
+// Everyone finishes at the very end, so every pixel is searched. The last lane wins.
+fn largest_scan() -> List<u8> {
+  var patches = List<Patch>()
+  for lane in 1..=lanes {
+    patches.push(Patch { lane, column: columns - 10 - lane, columns: 10, row: 4, rows: 6 })
+  }
+
+  shot = Shot { columns_per_second: 1_000, start_micros: 0, lanes, lane_rows, columns, patches }
+  var picture = shot.picture()
+  for at in 0..noisy_pixels { picture[at] += u8(at % 7) }
+  shot.file_with(picture)
+}
+
+fn upload(camera: web.Client, file: [u8]) -> Result {
+  var assignments = List<Text>()
+  for lane in 1..=lanes { assignments.push("{lane}:{"a".repeat(400)}") }
+  var parts: List<Part> = [:field("race", "1"), :file("scan", "race.scan", "", file)]
+  for assignment in assignments { parts.push(:field("lane", assignment)) }
+  form = multipart.encode(parts)
+  post = web.Request { method: "POST", body: :bytes(form.content_type, form.body), timeout: 120s }
+  json.decode<Result>(camera.request("/races", post).body)
+}
+
+fn main() {
+  url = settings.url("URL") else panic("URL isn't set")
+  var server = start()
+  var judge = web.Client { site: web.site(url) }, camera = web.Client { site: web.site(url) }
+  session = judge.post_json<Session>("/login", `{"name":"judge","password":"a long password"}`)
+  judge.auth = web.bearer_from_secret(copy session.token, url)
+  key = judge.post_json<Key>("/keys", `{"label":"camera","password":"a long password"}`)
+  camera.auth = web.bearer_from_secret(copy key.key, url)
+
+  file = largest_scan()
+  result = upload(camera, file)
+  if result.results.size != lanes { panic("a lane is missing") }
+  if result.results[0].raw_time != "1:05.528" { panic("the winner's time is wrong") }
+  for index, line in result.results {
+    if line.place != index + 1 or line.lane != lanes - index { panic("the order is wrong") }
+  }
+
+  _ = exec.stop(server, :kill, 0s)
+  server = start()
+  if judge.get_json<Result>("/races/1") != result { panic("the result is lost") }
+  download = judge.request("/races/1/scan", web.Request { max_body: file.size, timeout: 120s })
+  if download.body != file { panic("the scan is lost") }
+  if judge.request("/", web.Request {}).body.utf8()?.contains("1:05.53") != true {
+    panic("the page doesn't show the race")
+  }
+
+  if exec.stop(server, :term, 10s) is not :exited(0) { panic("the server didn't stop cleanly") }
+}
