@@ -4,6 +4,8 @@ import json
 import multipart { Part }
 import sha256
 import tasks
+import server/access_test { Customer }
+import server/request_search
 import server/scenarios {
   Reply, TestClient, anonymous, as_user, day, move_clock, power_loss, start, wait,
 }
@@ -86,7 +88,7 @@ fn final(race: u16) -> Shot {
 const finalists: List<Text> = ["1:Ann Lee", "2:Bo Ek", "3:Cy Orr", "4:Di Núñez"]
 
 fn post_form(client: TestClient, parts: [Part]) -> Reply {
-  form = multipart.encode(parts)
+  form = multipart.encode(parts) catch _ { panic("the form can't be encoded") }
   client.with_header("content-type", form.content_type).call_with_bytes("POST", "/races", form.body)
 }
 
@@ -303,4 +305,20 @@ test "every open page is told when a race is resolved, and only then" with scena
     expect upload(station, "3", finalists, "junk").status() == 422
     expect screens[0].read_for(5s).is_empty()
   })
+}
+
+const example_scan: [u8] = embed "../examples/race-1.scan"
+
+test "the README's example is the race that these tests upload" {
+  expect example_scan == final(1).file()
+}
+
+fn set_up_meet(_name: Str) -> Customer {
+  (judge, station) = (official(), camera())
+  _ = upload_final(station, 1)
+  Customer { people: [judge, station] }
+}
+
+test "no sequence of requests breaks a rule or panics" (seed: request_search.Seed) with scenarios {
+  request_search.run(with_server, seed, set_up_meet)
 }
