@@ -6,11 +6,17 @@
   is rounded down. A time that's exactly on a hundredth stays there: 10.000 is 10.00.
 - **Can a result be corrected?** The spec doesn't say so, and the file is evidence, so a race's
   first upload is final, even if it names the wrong athlete. A protest's ruling is kept elsewhere.
-- **What is a torso?** Here it's something at least a quarter of a lane wide that stays on the line
-  for a hundredth of a second. That hasn't been tried against a real camera or small children.
-- **What if the scan can't show how a lane finished?** If it has no rows for a named lane, or starts
-  or ends partway through the evidence of a torso, the whole upload is refused, so that the station
-  can send a better one. Calling that lane "did not finish" could be false.
+- **What is a torso?** Here it covers a quarter of a lane's rows, with gaps of up to a 32nd of a lane
+  in all, and stays on the line for a hundredth of a second. A pixel is covered if it differs from
+  the background by 32 or more. That needs trying against a real camera: a small child, or a vest
+  that's the shade of the track, would be listed as not finishing.
+- **What if the scan can't show how a lane finished?** The whole upload is refused, so that the
+  station can send a better one, since a time or "did not finish" could be false. That's when the
+  scan has no rows for a named lane, starts with a torso already on the line, or ends less than a
+  hundredth of a second into what may be the lane's first.
+- **What about races that don't finish in lanes?** The spec only speaks of lanes, so a lane has one
+  athlete, who is given the first torso in it. The scan should cover just the finish, and no earlier
+  lap. A torso in a lane that isn't named is ignored.
 
 ## Rules that must always hold
 1. Nobody is given a time faster than they ran: an official time is the raw thousandths rounded up
@@ -22,3 +28,14 @@
 5. An athlete is timed when their torso reaches the line, and not an arm or a head.
 6. A result that was accepted, and the file that it came from, are never changed or lost.
 7. Only the camera station can upload a race.
+
+## Other rules
+- A dead heat uses up the next place, as in 1, 1, 3. Those who tie or don't finish are listed by lane.
+- The race number in the form has to match the one in the scan.
+- A refused upload's file isn't kept. An accepted one is kept for good, with no quota but the disk.
+- A form with an unknown field is refused. An athlete's name may be up to 400 bytes.
+- The page shows ten races at a time, latest first. It marks a dead heat with "=", and shows the
+  thousandths where official times are equal.
+- One address may have 1,000 results pages listening for updates.
+- Nobody can sign up. Starting with another `OFFICIAL_NAME` adds another official, and none can be
+  removed. A camera's key works until it's revoked, even if its maker changes their password.
