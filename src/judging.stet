@@ -64,6 +64,7 @@ pub fn resolve(scan: Scan, entries: [Entry]) -> List<Standing> fails Refusal {
     every standing in result { is_true_to(scan, standing.run) }
   }
 
+  claim if succeeds { ranking.is_ranked(result) }
   claim if fails refusal { is_fair_refusal(scan, entries, refusal) }
 
   for entry in entries {

@@ -31,6 +31,19 @@ pub spec fn beats(a: Run, b: Run) -> Bool {
   }
 }
 
+// Whether the lines are in order, and each finisher's place follows all those who beat them.
+pub spec fn is_ranked(standings: [Standing]) -> Bool {
+  runs = standings.map(standing => standing.run)
+  every at, standing in standings {
+    (every earlier in 0..at { not beats(standing.run, standings[earlier].run) })
+      and match standing.place {
+        some(place) => standing.run.crossing is not none
+          and place == 1 + runs.count(other => beats(other, standing.run))
+        none => standing.run.crossing is none
+      }
+  }
+}
+
 // Rounding up keeps times in order, so the thousandths alone decide.
 fn Run.sort_time(self) -> Int { @crossing?.time else Int.max_value() }
 
@@ -46,17 +59,7 @@ fn place_of(run: Run, runs: [Run]) -> Int? {
 // in 1, 2, 2, 4. Those who tie, or didn't finish, are listed by lane.
 pub fn rank(runs: [Run]) -> List<Standing> {
   claim is_permutation(result.map(standing => standing.run), runs)
-  claim every standing in result {
-    match standing.place {
-      some(place) => standing.run.crossing is not none
-        and place == 1 + runs.count(other => beats(other, standing.run))
-      none => standing.run.crossing is none
-    }
-  }
-
-  claim every later in 0..result.size {
-    every earlier in 0..later { not beats(result[later].run, result[earlier].run) }
-  }
+  claim is_ranked(result)
 
   runs
     .sorted_by(run => (run.sort_time(), run.entry.lane))
