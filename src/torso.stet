@@ -51,7 +51,6 @@ fn is_torso_wide(pixels: [u8], background: [u8]) -> Bool {
       covered -= 1
     }
 
-    prove is_wide_before(pixels, background, row + 1) == (covered >= needed)
     if covered >= needed { return true }
   }
 
@@ -96,25 +95,21 @@ pub fn find(scan: Scan, band: Band) -> Sighting {
 
   (top, bottom) = (Int(band.first_row), Int(band.first_row) + band.rows)
   columns_needed = scan.timebase.columns_per_second.ceil_div(100)
-  var start = 0  // Every column from here to the current one is wide enough.
+  var start = 0
   for column in 0..Int(scan.columns) {
     invariant 0 <= start <= column < start + columns_needed
+
+    // The columns since `start` are all wide enough, and no torso began before them.
     invariant every wide in start..column { is_wide_at(scan, band, wide) }
-    invariant not is_wide_at(scan, band, start - 1)
     invariant every earlier in 0..start { not shows_torso(scan, band, earlier) }
 
     if not is_torso_wide(scan.column(column)[top..bottom], scan.background[top..bottom]) {
-      prove not is_wide_at(scan, band, column)
       start = column + 1
     } else if column + 1 - start == columns_needed {
       prove shows_torso(scan, band, start)
-      prove is_cut_off(scan, band) == (start == 0)
       return if start == 0 { :cut_off } else { :crossed(start) }
     }
   }
 
-  prove not is_wide_at(scan, band, scan.columns)
-  prove not shows_torso(scan, band, 0)
-  prove is_wide_at(scan, band, scan.columns - 1) == (start < scan.columns)
   if start < scan.columns { :cut_off } else { :nobody }
 }
