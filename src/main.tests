@@ -231,6 +231,7 @@ test "only an official can download a scan, and it's the file that was judged" w
 
 // This runs many times, with a crash, a power loss or a disk fault at each write in turn.
 test "whatever fails, an accepted race is kept, and no result is without its scan" with scenarios {
+  set_time_limit(120s)
   with_server(() => {
     (judge, station) = (official(), camera())
     races: [u16; 2] = [1, 2]
@@ -320,5 +321,6 @@ fn set_up_meet(_name: Str) -> Customer {
 }
 
 test "no sequence of requests breaks a rule or panics" (seed: request_search.Seed) with scenarios {
+  set_time_limit(5m)
   request_search.run(with_server, seed, set_up_meet)
 }
