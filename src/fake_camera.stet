@@ -45,31 +45,64 @@ pub fn Shot.picture(self) -> List<u8> {
 pub fn Shot.file(self) -> List<u8> { @file_with(@picture()) }
 
 // Returns a file with this shot's header and the given pixels.
-pub fn Shot.file_with(self, picture: [u8]) -> List<u8> {
+pub fn Shot.file_with(self, take picture: List<u8>) -> List<u8> {
+  var strips = List<Strip>()
+  for index in 0..@lanes {
+    strips.push(Strip { lane: index + 1, first_row: index * @lane_rows, rows: @lane_rows })
+  }
+
+  Recording {
+    race: @race,
+    columns_per_second: @columns_per_second,
+    start_micros: @start_micros,
+    columns: @columns,
+    strips,
+    background: List.filled(@rows(), track_shade),
+    picture,
+  }.file()
+}
+
+// The rows that show one lane.
+pub data Strip { lane: u8, first_row: u16, rows: u16 }
+
+// All that a file holds, with the lanes laid out in any way and on any background.
+pub data Recording {
+  race: u16,
+  columns_per_second: u16,
+  start_micros: u64,
+  columns: u32,
+  strips: List<Strip>,
+  background: List<u8>,
+  picture: List<u8>,
+}
+
+pub type BlockSize = Int where 1 <= it <= 0x7fff
+
+pub fn Recording.file(self, max_block: BlockSize = 0x7fff) -> List<u8> {
   var file = concat(["FINS", [1]])
   file.put_be16(@race)
   file.put_be16(@columns_per_second)
   file.put_be64(@start_micros)
-  file.put_be16(u16(@rows()))
+  file.put_be16(u16(@background.size))
   file.put_be32(@columns)
-  file.push(@lanes)
-  for index in 0..@lanes {
-    file.push(index + 1)
-    file.put_be16(index * @lane_rows)
-    file.put_be16(@lane_rows)
+  file.push(u8(@strips.size))
+  for strip in @strips {
+    file.push(strip.lane)
+    file.put_be16(strip.first_row)
+    file.put_be16(strip.rows)
   }
 
-  pack(edit file, List.filled(@rows(), track_shade))
-  pack(edit file, picture)
+  pack(edit file, @background, max_block)
+  pack(edit file, @picture, max_block)
   file.put_be32(crc.crc32(0, file))
   file
 }
 
 // Writes each run of equal pixels as a repeat, and what lies between those as it is.
-fn pack(edit file: List<u8>, pixels: [u8]) {
+fn pack(edit file: List<u8>, pixels: [u8], max_block: BlockSize) {
   var start = 0
   while start < pixels.size {
-    limit = min(start + 0x7fff, pixels.size)
+    limit = min(start + max_block, pixels.size)
     var end = start + 1
     if starts_run(pixels, start) {
       while end < limit and pixels[end] == pixels[start] { end += 1 }

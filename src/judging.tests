@@ -1,4 +1,5 @@
 import ./fake_camera { Patch, Shot, runner }
+import ./fake_finish
 
 fn judge(shot: Shot, lanes: [Lane]) -> List<Standing> {
   resolve(scans.decode(shot.file()), lanes.map(lane => Entry { lane, athlete: "Runner {lane}" }))
@@ -35,5 +36,18 @@ test "the result is the race that was drawn" (drawn: [NearColumn?; 4]) {
     expect run.crossing?.column == drawn[run.entry.lane - 1] and run.crossing?.time == time
     expect place
       == time.map(own => 1 + times.count(other => other is some(theirs) and theirs < own))
+  }
+}
+
+test "uneven lanes on an uneven track are each judged by their own rows" (seed: u64) {
+  finish = fake_finish.of_seed(seed)
+  entries = finish.lanes.map(drawn => Entry { lane: drawn.lane, athlete: "Runner {drawn.lane}" })
+  standings = resolve(scans.decode(finish.recording.file()), entries)
+  expect standings.size == finish.lanes.size
+  for drawn in finish.lanes {
+    Standing { run, place } = standings.first_where(line => line.run.entry.lane == drawn.lane)
+      else panic("a lane is missing")
+    expect run.crossing?.column == drawn.column and run.crossing?.time == drawn.time
+    expect place == finish.place_of(drawn)
   }
 }

@@ -1,4 +1,6 @@
 import codec
+import ./fake_camera { BlockSize }
+import ./fake_finish
 
 // This is written out by hand from FORMAT.md, without its checksum.
 fn sample() -> List<u8> {
@@ -74,4 +76,21 @@ test "a file with any bit flipped is refused" {
   var file = sealed(sample())
   file[each(0..file.size)] ^= u8(1) << each(0..8)
   expect decode(file) fails _
+}
+
+test "a recording decodes exactly, wherever its blocks end" (seed: u64, max_block: BlockSize) {
+  var recording = fake_finish.of_seed(seed).recording
+
+  // Noise doesn't repeat, so this adds some pixels that do, across the ends of columns.
+  rows = recording.background.size
+  for at in rows / 2..rows * 3 { recording.picture[at] = u8(at / 50 % 256) }
+
+  scan = decode(recording.file(max_block))
+  expect scan.race == recording.race and scan.columns == recording.columns
+  expect scan.timebase.start_micros == Int(recording.start_micros)
+  expect scan.timebase.columns_per_second == recording.columns_per_second
+  expect scan.bands.map(band => (u8(band.lane), band.first_row, band.rows))
+    == recording.strips.map(strip => (strip.lane, strip.first_row, strip.rows))
+  expect scan.background == recording.background
+  for index, column in recording.picture.chunks(rows).list() { expect scan.column(index) == column }
 }
