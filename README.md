@@ -50,13 +50,15 @@ An upload may be 128 MiB. The largest takes about 2 seconds and 530 MB of memory
 - Each lane assignment that's judged is in the result exactly once. Its time is that of the first
   column in its lane that shows a torso, as NOTES.md defines one, and it has none only if no column
   does. Judging refuses a race only for a lane that's named twice, missing or cut off.
+- A file is decoded exactly when it follows FORMAT.md, and then every field and pixel is what the
+  file says.
 - No file can make decoding or judging panic.
 - No route changes or removes a stored race.
 
 ## What's checked at run time, or only tested
 Every change to the store is checked for a race that wasn't added with a camera's key.
 
-The rest is only tested: reading the form, that a file decodes to the right pixels, that the torso
+The rest is only tested: reading the form, that the torso
 rule ignores heads and arms (on drawn athletes, not real ones), passing the judged result on to the
 store, the JSON and the page, writing times as text, who may use each route, and that results and
 scans survive crashes and disk faults. The server's events are tested, but the page's script,

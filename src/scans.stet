@@ -4,6 +4,7 @@ must not panic
 import crc
 import cursor { Cursor }
 import ./ranking { Lane }
+import ./scan_format
 import ./timing { ColumnsPerSecond, StartMicros, Timebase }
 
 // That's over four minutes of a thousand rows, at a thousand columns a second.
@@ -34,6 +35,7 @@ pub type Scan {
 pub fn Scan.column(self, index: Int) -> [u8] {
   require 0 <= index < @columns
   claim result.size == @background.size
+  claim every row in 0..result.size { result[row] == @pixels[index * @background.size + row] }
 
   @pixels[index * @background.size..(index + 1) * @background.size]
 }
@@ -53,7 +55,31 @@ pub table Flaw | reason: Literal {
   extra_bytes  | "the scan has more data than its header says"
 }
 
+// Whether these are the first lanes in a file's table of them.
+spec fn are_listed(bands: [Band], lanes: [u8]) -> Bool {
+  every index, band in bands {
+    band.lane == scan_format.lane_number(lanes, index)
+      and band.first_row == scan_format.first_row(lanes, index)
+      and band.rows == scan_format.lane_rows(lanes, index)
+  }
+}
+
+// Whether every field and pixel of the scan is what a file's body says.
+spec fn Scan.is_from(self, body: [u8]) -> Bool {
+  @race == scan_format.race(body)
+    and @timebase.columns_per_second == scan_format.columns_per_second(body)
+    and @timebase.start_micros == scan_format.start_micros(body)
+    and @columns == scan_format.columns(body)
+    and @bands.size == scan_format.lane_count(scan_format.lane_table(body))
+    and are_listed(@bands, scan_format.lane_table(body))
+    and (scan_format.background(body) is some(empty) and @background == empty.pixels)
+    and (scan_format.picture(body) is some(picture) and @pixels == picture.pixels)
+}
+
 pub fn decode(file: [u8]) -> Scan fails Flaw {
+  claim succeeds == scan_format.is_valid(file)
+  claim if succeeds { result.is_from(scan_format.body_of(file)) }
+
   var reader = cursor.new(checked_contents(file))
   scan = read_scan(edit reader) catch cursor.Error(_) { fail Flaw.truncated }
   if not reader.is_at_end() { fail Flaw.extra_bytes }
@@ -62,6 +88,9 @@ pub fn decode(file: [u8]) -> Scan fails Flaw {
 
 // Returns what lies between the version and the checksum.
 fn checked_contents(file: [u8]) -> [u8] {
+  claim succeeds == scan_format.is_sealed(file)
+  claim if succeeds { result == scan_format.body_of(file) }
+
   if not file.starts_with(signature) { fail Flaw.not_a_scan }
   (start, end) = (signature.size + 1, file.size - 4)
   if end < start { fail Flaw.truncated }
@@ -71,6 +100,9 @@ fn checked_contents(file: [u8]) -> [u8] {
 }
 
 fn read_scan(edit reader: Cursor) -> Scan {
+  claim (succeeds and reader.is_at_end()) == scan_format.is_valid_body(old reader.rest)
+  claim if succeeds { result.is_from(old reader.rest) }
+
   race = RaceNumber.of(reader.be16()) else fail Flaw.race
   columns_per_second = ColumnsPerSecond.of(reader.be16()) else fail Flaw.rate
   start_micros = StartMicros.of(reader.be64()) else fail Flaw.start
@@ -93,8 +125,26 @@ fn read_bands(edit reader: Cursor, scan_rows: u16) -> List<Band> {
     every band in result { band.first_row + band.rows <= scan_rows }
   }
 
+  spec lanes = old reader.rest
+  claim succeeds == scan_format.is_valid_table(lanes, scan_rows)
+  claim if succeeds {
+    result.size == scan_format.lane_count(lanes)
+      and are_listed(result, lanes)
+      and reader.rest == scan_format.after_lanes(lanes)
+  }
+
   var bands = List<Band>(), next_free_row = 0
-  for _ in 0..reader.u8() {
+  for index in 0..Int(reader.u8()) {
+    invariant 1 + 5 * index <= lanes.size and reader.rest == lanes[1 + 5 * index..]
+    invariant bands.size == index and are_listed(bands, lanes)
+    invariant every done in 0..index { scan_format.is_valid_lane(lanes, done, scan_rows) }
+    invariant next_free_row
+      == if bands.last() is some(last) { last.first_row + last.rows } else { 0 }
+
+    prove if scan_format.is_valid_table(lanes, scan_rows) {
+      scan_format.is_valid_lane(lanes, index, scan_rows)
+    }
+
     lane = Lane.of(reader.u8()) else fail Flaw.lanes
     first_row = reader.be16()
     rows = reader.be16()
@@ -111,10 +161,17 @@ fn read_bands(edit reader: Cursor, scan_rows: u16) -> List<Band> {
 fn unpack(edit reader: Cursor, size: Int) -> List<u8> {
   require 0 <= size <= max_pixels
   claim if succeeds { result.size == size }
+  claim match scan_format.unpacked(old reader.rest, size, []) {
+    some(found) => succeeds and result == found.pixels and reader.rest == found.rest
+    none => fails
+  }
 
   var pixels = List<u8>()
   pixels.reserve(size)
   while pixels.size < size {
+    invariant scan_format.unpacked(reader.rest, size, pixels)
+      == scan_format.unpacked(old reader.rest, size, [])
+
     head = Int(reader.be16())
     count = head % repeat_bit
     if count == 0 or count > size - pixels.size { fail Flaw.block }
