@@ -65,6 +65,7 @@ pub fn resolve(scan: Scan, entries: [Entry]) -> List<Standing> fails Refusal {
   }
 
   claim if succeeds { ranking.is_ranked(result) }
+  claim if succeeds and entries.size > 0 { ranking.is_result(result) }
   claim if fails refusal { is_fair_refusal(scan, entries, refusal) }
 
   for entry in entries {

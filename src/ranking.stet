@@ -44,6 +44,40 @@ pub spec fn is_ranked(standings: [Standing]) -> Bool {
   }
 }
 
+// Whether those who tie, or didn't finish, are listed by lane.
+pub spec fn lists_ties_by_lane(standings: [Standing]) -> Bool {
+  every at, standing in standings {
+    every earlier in standings[..at] {
+      beats(earlier.run, standing.run) or earlier.run.entry.lane <= standing.run.entry.lane
+    }
+  }
+}
+
+pub spec fn has_each_lane_once(standings: [Standing]) -> Bool {
+  entries = standings.map(standing => standing.run.entry)
+  every entry in entries { entries.count(other => other.lane == entry.lane) <= 1 }
+}
+
+// Whether nobody has an earlier time than someone whose column isn't later.
+pub spec fn times_follow_columns(standings: [Standing]) -> Bool {
+  every a in standings {
+    every b in standings {
+      if (a.run.crossing, b.run.crossing) is (some(x), some(y)) and x.column <= y.column {
+        x.time <= y.time
+      }
+    }
+  }
+}
+
+// What can be told of a race's result from its lines alone.
+pub spec fn is_result(standings: [Standing]) -> Bool {
+  standings.size > 0
+    and has_each_lane_once(standings)
+    and is_ranked(standings)
+    and lists_ties_by_lane(standings)
+    and times_follow_columns(standings)
+}
+
 // Rounding up keeps times in order, so the thousandths alone decide.
 fn Run.sort_time(self) -> Int { @crossing?.time else Int.max_value() }
 
@@ -60,6 +94,7 @@ fn place_of(run: Run, runs: [Run]) -> Int? {
 pub fn rank(runs: [Run]) -> List<Standing> {
   claim is_permutation(result.map(standing => standing.run), runs)
   claim is_ranked(result)
+  claim lists_ties_by_lane(result)
 
   runs
     .sorted_by(run => (run.sort_time(), run.entry.lane))

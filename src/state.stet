@@ -5,11 +5,27 @@ import server/store
 import ./ranking { Standing }
 import ./scans { RaceNumber }
 
-pub data Race {
-  arrival: Int,  // How many races were resolved before this one. Unlike a clock, it can't go back.
+pub type Race {
+  // How many races were resolved before this one. Unlike a clock, it can't go back.
+  pub readonly arrival: Int,
+  pub readonly resolved_at: Moment,
+  pub readonly scan: attachments.File,  // The file is kept for as long as its row is.
+  pub readonly standings: List<Standing>,
+}
+  // allow(slow-guard): Only the store reads a race, and one has at most 255 lanes.
+  claim ranking.is_result(@standings)
+
+pub Race is store.Row
+
+pub fn Race.new(
+  arrival: Int,
   resolved_at: Moment,
-  scan: attachments.File,  // The file is kept for as long as its row is.
-  standings: List<Standing>,
+  take scan: attachments.File,
+  take standings: List<Standing>,
+) -> Race {
+  proved require ranking.is_result(standings)
+
+  Race { arrival, resolved_at, scan, standings }
 }
 
 pub data RaceIndexes { arrival: store.Index<Int> }

@@ -1,7 +1,9 @@
 // These break the rules on purpose. No route does, so nothing else would notice a weakened rule.
+import ./ranking { Entry, Run }
 
 fn race(arrival: Int) -> Race {
-  Race { arrival, resolved_at: Moment.epoch(), scan: attachments.fake_file(), standings: [] }
+  run = Run { entry: Entry { lane: 1, athlete: "Ann" }, crossing: none }
+  Race(arrival, Moment.epoch(), attachments.fake_file(), [Standing { run, place: none }])
 }
 
 // Whether the rules let `caller` make this edit to a State that has race 1.

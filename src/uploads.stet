@@ -40,7 +40,7 @@ fn upload(camera: SignedIn<Text>, request: Request, form: multipart.Form) -> Res
     [file.content],
     database,
     (state, tx, files) => {
-      race = Race { arrival: state.races.size(), resolved_at: tx.now, scan: files[0], standings }
+      race = Race(arrival: state.races.size(), resolved_at: tx.now, scan: files[0], standings)
       record(edit state, number, race)
     },
   )
