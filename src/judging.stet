@@ -9,7 +9,7 @@ import ./torso
 pub type Refusal = repeated(Lane) | not_in_scan(Lane) | cut_off(Lane)
 
 // Whether this is what the scan shows in the athlete's lane.
-spec fn is_true_to(scan: Scan, run: Run) -> Bool {
+pub spec fn is_true_to(scan: Scan, run: Run) -> Bool {
   any band in scan.bands {
     band.lane == run.entry.lane and match run.crossing {
       some(Crossing { column, time }) => time == scan.timebase.time_of(column)

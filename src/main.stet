@@ -17,6 +17,9 @@ import ./results
 import ./state { database }
 import ./uploads
 
+// A race can only come from an upload, whose lines are proved to be what its form and scan say.
+claim never uses state.Race.new except [uploads.record]
+
 fn add_routes(edit router: http.Router<Text>) {
   board.add_routes(edit router)
   evidence.add_routes(edit router)

@@ -163,7 +163,19 @@ test "a malformed form is refused, and its field is named" with scenarios {
     expect names_field(post_form(station, fields + [scan, scan]), "scan")
     expect names_field(post_form(station, fields + [:file("photo", "a", "", file)]), "scan")
     expect names_field(post_form(station, fields + [scan, :field("lanes", "2:Bo")]), "lanes")
+    expect post_form(station, fields + [scan, :field("race", "2")]).status() == 400
     expect anonymous().get("/races/1").status() == 404
+  })
+}
+
+test "a form may use the last race number, spaces, and any name up to 400 bytes" with scenarios {
+  with_server(() => {
+    longest = "é".repeat(200)
+    lanes: List<Text> = [" 1 : Ann: the Elder ", "02:{longest}"]
+    reply = upload(camera(), " 65535 ", lanes, final(65_535).file())
+    expect reply.status() == 201 and reply.int_at("results.size") == 2
+    expect reply.text_at("results.0.athlete") == longest
+    expect reply.text_at("results.1.athlete") == "Ann: the Elder"
   })
 }
 
