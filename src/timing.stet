@@ -47,18 +47,52 @@ pub proof fn a_later_column_is_never_earlier(timebase: Timebase, earlier: Column
     <= official_hundredths(timebase.time_of(later))
 }
 
+// The seconds that a reader takes "9", "1:40" or "1:00:05" to mean.
+spec fn seconds_read(text: [u8]) -> Int? {
+  decreases text.size
+
+  colon = text.size - 3
+  if colon < 0 or text[colon] != ':' { return parsed_int(text) }
+  (try seconds_read(text[..colon])) * 60 + (try parsed_int(text[colon + 1..]))
+}
+
+// Whether the text is this many seconds, a point, and this fraction in `digits` digits.
+spec fn reads_as(text: [u8], seconds: Int, fraction: Int, digits: Int) -> Bool {
+  point = text.size - digits - 1
+  0 <= point < text.size
+    and text[point] == '.'
+    and seconds_read(text[..point]) == seconds
+    and parsed_int(text[point + 1..]) == fraction
+}
+
+// Whether the text is this raw time, rounded up to the hundredth.
+pub spec fn reads_as_official(text: Str, raw: Int) -> Bool {
+  hundredths = (raw + 9) / 10
+  reads_as(text.bytes, hundredths / 100, hundredths % 100, digits: 2)
+}
+
+pub spec fn reads_as_raw(text: Str, raw: Int) -> Bool {
+  reads_as(text.bytes, raw / 1_000, raw % 1_000, digits: 3)
+}
+
 // Writes the official time, such as "9.58" or "1:40.91".
 pub fn official_text(raw: Thousandths) -> Text {
+  claim reads_as_official(result, raw)
+
   hundredths = official_hundredths(raw)
   "{seconds_text(hundredths / 100)}.{(hundredths % 100).zero_pad(2)}"
 }
 
 // Writes the raw time, such as "9.572".
 pub fn raw_text(raw: Thousandths) -> Text {
+  claim reads_as_raw(result, raw)
+
   "{seconds_text(raw / 1_000)}.{(raw % 1_000).zero_pad(3)}"
 }
 
 fn seconds_text(total: Size) -> Text {
+  claim seconds_read(result.bytes) == total
+
   (hours, minutes, seconds) = (total / 3_600, total / 60 % 60, total % 60)
   if hours > 0 { return "{hours}:{minutes.zero_pad(2)}:{seconds.zero_pad(2)}" }
   if minutes > 0 { return "{minutes}:{seconds.zero_pad(2)}" }
