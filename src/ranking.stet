@@ -102,12 +102,14 @@ pub fn rank(runs: [Run]) -> List<Standing> {
 }
 
 // What an athlete would protest, whatever formula gives the places.
-pub proof fn places_follow_times(runs: [Run]) {
-  claim every a in rank(runs) {
-    every b in rank(runs) {
-      if (a.run.crossing, b.run.crossing, a.place, b.place)
-          is (some(x), some(y), some(p), some(q)) {
-        (x.time < y.time) == (p < q) and (x.time == y.time) == (p == q)
+pub proof fn places_follow_times(standings: [Standing]) {
+  claim if is_ranked(standings) {
+    every a in standings {
+      every b in standings {
+        if (a.run.crossing, b.run.crossing, a.place, b.place)
+            is (some(x), some(y), some(p), some(q)) {
+          (x.time < y.time) == (p < q) and (x.time == y.time) == (p == q)
+        }
       }
     }
   }

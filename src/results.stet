@@ -2,10 +2,11 @@
 import error
 import json { Json }
 import server/http { Anyone }
+import server/saved_state
 import server/verbs { Verbs }
 import ./ranking { Standing }
 import ./scans { RaceNumber }
-import ./state { database, Race }
+import ./state { database, Race, State }
 import ./timing
 
 pub fn add_routes(edit router: http.Router<Text>) { router.read("GET /races/:number", show) }
@@ -29,7 +30,38 @@ pub LaneView is Json { writes_null = true }
 pub data RaceView { race: Int, resolved_at: Moment, scan_sha256: Text, results: List<LaneView> }
 pub RaceView is Json
 
+// Whether the line says what was stored. A dead heat is told by its thousandths, as in the rules,
+// where the code goes by the places.
+pub spec fn is_line_of(line: LaneView, standing: Standing, all: [Standing]) -> Bool {
+  line.place == standing.place
+    and line.lane == standing.run.entry.lane
+    and line.athlete == standing.run.entry.athlete
+    and line.column == standing.run.crossing?.column
+    and match (standing.run.crossing, line.time, line.raw_time) {
+      (some(crossing), some(time), some(raw_time)) => line.status is :finished
+        and timing.reads_as_official(time, crossing.time)
+        and timing.reads_as_raw(raw_time, crossing.time)
+        and line.dead_heat == (all.count(other => other.run.crossing?.time == crossing.time) > 1)
+      (none, none, none) => line.status is :did_not_finish and not line.dead_heat
+      else => false
+    }
+}
+
+pub spec fn is_view_of(view: RaceView, number: RaceNumber, race: Race) -> Bool {
+  view.race == number
+    and view.resolved_at == race.resolved_at
+    and view.scan_sha256 == race.scan.sha256
+    and view.results.size == race.standings.size
+    and every at, line in view.results { is_line_of(line, race.standings[at], race.standings) }
+}
+
+pub proof fn json_says_the_same(view: RaceView) {
+  claim json.try_decode<RaceView>(json.encode(view)) == view
+}
+
 pub fn view_of(number: RaceNumber, race: Race) -> RaceView {
+  claim is_view_of(result, number, race)
+
   RaceView {
     race: number,
     resolved_at: race.resolved_at,
@@ -39,6 +71,9 @@ pub fn view_of(number: RaceNumber, race: Race) -> RaceView {
 }
 
 fn lane_view(standing: Standing, all: [Standing]) -> LaneView {
+  claim if ranking.is_ranked(all) and all.has(standing) { is_line_of(result, standing, all) }
+
+  proof ranking.places_follow_times(all)
   Standing { run, place } = standing
   LaneView {
     place,
@@ -53,5 +88,12 @@ fn lane_view(standing: Standing, all: [Standing]) -> LaneView {
 }
 
 fn show(_: Anyone, number: RaceNumber) -> RaceView {
+  claim any saved_state.Database<State>.state(_) returned stored {
+    match stored.races.row(number) {
+      some(race) => succeeds and is_view_of(result, number, race)
+      none => fails error.Error { status: 404, .. }
+    }
+  }
+
   view_of(number, error.found(database.state().races.get(number)))
 }
