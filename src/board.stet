@@ -2,10 +2,12 @@
 import markup
 import server/http { Anyone, Request, Response }
 import server/page
+import server/store
 import server/updates
 import server/verbs { Verbs }
 import ./results { LaneView, RaceView }
-import ./state { database }
+import ./scans { RaceNumber }
+import ./state { database, State }
 
 const races_per_page = 10
 const style: Html = embed "board_style.html"
@@ -34,16 +36,7 @@ fn watch(_: Anyone, edit out: http.Stream, request: Request) {
 data Position is http.Query { from: Text = "" }
 
 fn show(_: Anyone, request: Request, position: Position) -> Response {
-  (races, next) = database.read(request, state => {
-    latest_first = state.races.all_by(it => it.arrival).reversed()
-    found = latest_first.page(
-      position.from,
-      races_per_page,
-      (number, race) => results.view_of(number, race),
-    )
-    (found.items, found.next)
-  })
-
+  store.Page { items: races, next } = database.read(request, state => latest(state, position.from))
   tables: List<Html> = if races.is_empty() {
     ["<p>No results yet.</p>"]
   } else {
@@ -65,8 +58,55 @@ fn show(_: Anyone, request: Request, position: Position) -> Response {
     """)
 }
 
+fn latest(state: State, cursor: Str) -> store.Page<RaceView> {
+  claim every view in result.items {
+    RaceNumber.of(view.race) is some(number)
+      and state.races.row(number) is some(race)
+      and results.is_view_of(view, number, race)
+  }
+
+  latest_first = state.races.all_by(it => it.arrival).reversed()
+  found = latest_first.page(cursor, races_per_page, (number, race) => (number, race))
+  prove every (number, race) in found.items { state.races.row(number) == race }
+  views = found.items.map(((number, race)) => results.view_of(number, race))
+  store.Page { items: views, next: found.next }
+}
+
+spec fn place_cell(line: LaneView) -> [u8] {
+  place = line.place else return []
+  if line.dead_heat { "=" + signed_decimal(place) } else { signed_decimal(place) }
+}
+
+spec fn detail_cell(line: LaneView, all: [LaneView]) -> [u8] {
+  raw = line.raw_time else return []
+  if all.count(other => other.time == line.time) > 1 { "(" + raw.bytes + ")" } else { [] }
+}
+
+spec fn cell(text: [u8]) -> [u8] { "<td>" + text.html_escaped() + "</td>" }
+
+spec fn row_markup(line: LaneView, all: [LaneView]) -> [u8] {
+  "<tr>"
+    + cell(place_cell(line))
+    + cell(signed_decimal(line.lane))
+    + cell(line.athlete.bytes)
+    + cell((line.time else "DNF").bytes)
+    + cell(detail_cell(line, all))
+    + "</tr>"
+}
+
 fn race_table(race: RaceView) -> Html {
+  spec caption = "<caption>Race " + signed_decimal(race.race) + "</caption>"
+  spec body = race.results.flat_map(line => row_markup(line, race.results))
+  claim result.text().bytes.starts_with("<table>\n" + caption)
+  claim result.text().bytes.ends_with("<tbody>" + body + "</tbody>\n</table>")
+
   rows = race.results.map(lane => lane_row(lane, race.results))
+  proof flat_map_same(
+    rows,
+    row => row.text().bytes,
+    race.results,
+    line => row_markup(line, race.results),
+  )
   """
     <table>
     <caption>Race {race.race}</caption>
@@ -77,6 +117,8 @@ fn race_table(race: RaceView) -> Html {
 }
 
 fn lane_row(lane: LaneView, all: [LaneView]) -> Html {
+  claim result.text().bytes == row_markup(lane, all)
+
   place = lane.place.map(number => if lane.dead_heat { "={number}" } else { "{number}" }) else ""
   time = lane.time else "DNF"
 

@@ -10,6 +10,9 @@ import server/scenarios {
   Reply, TestClient, anonymous, as_user, day, move_clock, power_loss, start, wait,
 }
 import ./fake_camera { Shot, runner }
+import ./fake_finish { Drawn, Finish }
+import ./results { LaneView, RaceView }
+import ./timing
 
 fn with_server(scene: fn()) {
   scenarios.run(main, settings: ["OFFICIAL_NAME=judge", "OFFICIAL_PASSWORD=a long password"], scene)
@@ -278,6 +281,49 @@ test "the page shows places, times, close finishes and who didn't finish" with s
     expect shown.contains(">3|1|Ann Lee|9.79|(9.790)<")
     expect shown.contains(">|3|Cy Orr|DNF|<")
     expect shown.contains(">1|1|&lt;b&gt;Eve&lt;/b&gt;|9.79|<")
+  })
+}
+
+fn expected_line(finish: Finish, drawn: Drawn) -> LaneView {
+  LaneView {
+    place: finish.place_of(drawn),
+    lane: drawn.lane,
+    athlete: "Runner {drawn.lane}",
+    status: if drawn.time is none { :did_not_finish } else { :finished },
+    time: drawn.time.map(time => timing.official_text(time)),
+    raw_time: drawn.time.map(time => timing.raw_text(time)),
+    dead_heat: drawn.time is not none and finish.lanes.count(other => other.time == drawn.time) > 1,
+    column: drawn.column,
+  }
+}
+
+// Returns the cells of each of the page's rows, apart from its headings.
+fn rows_on(page: Reply) -> List<List<Text>> {
+  page.body.split_text("<tr><td>").list()[1..].map(rest => {
+    rest.cut_text("</td></tr>").0.split_text("</td><td>").map(cell => "{cell}")
+  })
+}
+
+test "a made-up finish reaches the JSON and the page, and outlasts a restart" (seed: u64)
+    with scenarios {
+  finish = fake_finish.of_seed(seed)
+  in_order = finish.lanes.sorted_by(drawn => (drawn.time else Int.max_value(), drawn.lane))
+  expected = in_order.map(drawn => expected_line(finish, drawn))
+  with_server(() => {
+    race = "{finish.recording.race}"
+    lanes = finish.lanes.map(drawn => "{drawn.lane}:Runner {drawn.lane}")
+    expect upload(camera(), race, lanes, finish.recording.file()).status() == 201
+    power_loss()
+    start([])
+
+    expect json.decode<RaceView>(anonymous().get("/races/{race}").body).results == expected
+    rows = rows_on(anonymous().get("/"))
+    expect rows.size == expected.size
+    for at, line in expected {
+      expect rows[at][0].trim_prefix("=").to_int() == line.place
+      expect rows[at][0].starts_with("=") == line.dead_heat
+      expect rows[at][1..4] == ["{line.lane}", line.athlete, line.time else "DNF"]
+    }
   })
 }
 
