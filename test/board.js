@@ -1,0 +1,337 @@
+#!/usr/bin/env nodejs
+// Runs the results page's script against the built server, which is in PROGRAM and listens at URL.
+// There's no browser: `Screen` stands in for the few parts of one that the script uses, and its
+// timers only run when a test moves its clock.
+const assert = require("node:assert/strict");
+const { spawn } = require("node:child_process");
+const { once } = require("node:events");
+const fs = require("node:fs");
+const path = require("node:path");
+const vm = require("node:vm");
+const zlib = require("node:zlib");
+
+const site = process.env.URL;
+const official = { name: "judge", password: "a long password" };
+const sample = fs.readFileSync(path.join(__dirname, "../examples/race-1.scan"));
+let server;
+let cameraKey;
+let lastRace = 0;
+
+const pause = (ms) => new Promise((resolve) => setTimeout(resolve, ms));
+
+async function until(what, isTrue) {
+  const deadline = Date.now() + 20_000;
+  while (!isTrue()) {
+    assert.ok(Date.now() < deadline, `gave up waiting until ${what}`);
+    await pause(5);
+  }
+}
+
+// ## The server
+
+async function startServer() {
+  const { name, password } = official;
+  const env = { ...process.env, OFFICIAL_NAME: name, OFFICIAL_PASSWORD: password };
+  server = spawn(process.env.PROGRAM, { env, stdio: ["ignore", "pipe", "inherit"] });
+  await once(server.stdout, "data", { signal: AbortSignal.timeout(60_000) });
+}
+
+async function post(route, token, body) {
+  const headers = { connection: "close" };
+  if (token) headers.authorization = `Bearer ${token}`;
+  if (typeof body === "string") headers["content-type"] = "application/json";
+  const response = await fetch(new URL(route, site), { method: "POST", headers, body });
+  assert.ok(response.ok, `POST ${route} got ${response.status}`);
+  return response.json();
+}
+
+// Uploads the sample scan as the next race, and returns its number.
+async function resolveRace() {
+  const race = ++lastRace;
+  const scan = Buffer.from(sample);
+  scan.writeUInt16BE(race, 5);
+  scan.writeUInt32BE(zlib.crc32(scan.subarray(0, -4)), scan.length - 4);
+  const form = new FormData();
+  form.append("race", race);
+  form.append("lane", "1:Ann Lee");
+  form.append("scan", new Blob([scan]), "race.scan");
+  await post("/races", cameraKey, form);
+  return race;
+}
+
+// ## A stand-in for the browser
+
+// Elements are found by their tags, and hold their markup.
+class Page {
+  constructor(html) {
+    this.html = html;
+  }
+
+  querySelector(tag) {
+    const markup = this.html.match(new RegExp(`<${tag}[ >].*</${tag}>`, "s"))?.[0];
+    if (!markup) return null;
+
+    // As in a browser, anything but an element is turned into text.
+    const replaceWith = (node) => {
+      this.html = this.html.replace(markup, () => node?.markup ?? String(node));
+    };
+    return { markup, replaceWith };
+  }
+}
+
+// As in a browser, this reconnects when its connection breaks, but not after an error response.
+class EventStream {
+  static CONNECTING = 0;
+  static OPEN = 1;
+  static CLOSED = 2;
+  listeners = [];
+
+  constructor(screen, address) {
+    this.connect(screen, address);
+  }
+
+  addEventListener(type, listener) {
+    this.listeners.push({ type, listener });
+  }
+
+  // A listener runs by itself, so that what it throws isn't taken for a broken connection.
+  emit(type) {
+    const listeners = this.listeners.filter((it) => it.type === type).map((it) => it.listener);
+    for (const listener of [this[`on${type}`], ...listeners]) {
+      if (listener) queueMicrotask(() => listener({ type }));
+    }
+  }
+
+  async connect(screen, address) {
+    this.readyState = EventStream.CONNECTING;
+    try {
+      const response = await screen.send(address, screen.streamFaults);
+      const isStream = response.headers.get("content-type")?.startsWith("text/event-stream");
+      this.readyState = response.ok && isStream ? EventStream.OPEN : EventStream.CLOSED;
+      if (this.readyState === EventStream.OPEN) await this.read(response.body, screen);
+    } catch {
+      // The connection broke.
+    }
+
+    if (this.readyState !== EventStream.CLOSED) {
+      this.readyState = EventStream.CONNECTING;
+      screen.addTimer(() => this.connect(screen, address), 3_000);
+    }
+
+    screen.streamErrors += 1;
+    this.emit("error");
+  }
+
+  async read(body, screen) {
+    let unread = "";
+    for await (const chunk of body.pipeThrough(new TextDecoderStream())) {
+      const events = (unread + chunk).split("\n\n");
+      unread = events.pop();
+      for (const event of events) {
+        if (screen.isDeaf || !/^data/m.test(event)) continue;
+        this.emit(event.match(/^event: ?(.*)/m)?.[1] ?? "message");
+      }
+    }
+  }
+}
+
+class Screen {
+  now = 0;
+  timers = [];
+  streams = [];
+  streamErrors = 0;
+  readsEnded = 0;
+  isDeaf = false; // Its event streams stay open, but carry nothing.
+  closing = new AbortController();
+
+  // Each fault handles one request in turn, and is given a function that really sends it.
+  readFaults = [];
+  streamFaults = [];
+
+  // Loads the page, and runs the script that it names.
+  async open(address = "/") {
+    this.address = new URL(address, site).href;
+    this.page = new Page(await (await this.send(address)).text());
+    const script = await this.send(this.page.html.match(/<script src="(.*?)"/)[1]);
+    assert.match(script.headers.get("content-type"), /^text\/javascript/);
+
+    const screen = this;
+    vm.runInNewContext(await script.text(), {
+      document: this.page,
+      location: { href: this.address },
+      fetch: (to) => this.read(to),
+      setTimeout: (action, ms) => this.addTimer(action, ms),
+      setInterval: (action, ms) => this.addTimer(action, ms, ms),
+      DOMParser: class {
+        parseFromString = (html) => new Page(html);
+      },
+      EventSource: class extends EventStream {
+        constructor(to) {
+          super(screen, to);
+          screen.streams.push(this);
+        }
+      },
+    });
+  }
+
+  send(to, faults = []) {
+    const options = { signal: this.closing.signal, headers: { connection: "close" } };
+    const send = () => fetch(new URL(to, this.address), options);
+    return faults.length > 0 ? faults.shift()(send) : send();
+  }
+
+  // The whole body is here when this returns, so the script is done with it before `until` looks.
+  async read(to) {
+    try {
+      const response = await this.send(to, this.readFaults);
+      const body = await response.text();
+      return { ok: response.ok, status: response.status, text: async () => body };
+    } finally {
+      this.readsEnded += 1;
+    }
+  }
+
+  addTimer(action, ms, period = Infinity) {
+    this.timers.push({ action, due: this.now + ms, period });
+  }
+
+  moveClock(ms) {
+    this.now += ms;
+    for (const timer of this.timers.filter((timer) => timer.due <= this.now)) {
+      timer.due = this.now + timer.period;
+      timer.action();
+    }
+  }
+
+  races() {
+    return [...this.page.html.matchAll(/<caption>Race (\d+)</g)].map((match) => Number(match[1]));
+  }
+
+  untilShows = (race) => until(`race ${race} is at the top`, () => this.races()[0] === race);
+  untilRead = (count) => until(`${count} reads have ended`, () => this.readsEnded >= count);
+}
+
+// ## The tests
+
+const reply = (status, body) => async () => new Response(body, { status });
+
+// A screen reads the page once when its stream opens.
+async function openAndSettle(screen, address) {
+  await screen.open(address);
+  await screen.untilRead(1);
+}
+
+async function survivesBadRead(screen, fault) {
+  await openAndSettle(screen);
+  const before = screen.page.html;
+  screen.readFaults.push(fault);
+  const race = await resolveRace();
+  await screen.untilRead(2);
+  assert.equal(screen.page.html, before);
+  screen.moveClock(30_000);
+  await screen.untilShows(race);
+}
+
+// These run in order on one server, so each starts with the races of those before it.
+const tests = {
+  async "each race is shown as soon as it's resolved"(screen) {
+    await openAndSettle(screen);
+    assert.match(screen.page.html, /No results yet/);
+    for (let count = 0; count < 11; count++) await screen.untilShows(await resolveRace());
+    assert.equal(screen.page.html, await (await screen.send("/")).text());
+  },
+
+  async "a page of earlier races stays on them"(screen) {
+    const latest = await (await fetch(site)).text();
+    await openAndSettle(screen, latest.match(/href='(.*?)'/)[1]);
+    await resolveRace();
+    await screen.untilRead(2);
+    assert.deepEqual(screen.races(), [1]);
+  },
+
+  async "a late reply doesn't hide a newer race"(screen) {
+    await openAndSettle(screen);
+    let release;
+    screen.readFaults.push(async (send) => {
+      const response = await send();
+      await new Promise((resolve) => (release = resolve));
+      return response;
+    });
+    await resolveRace();
+    await until("the reply is held", () => release);
+    const race = await resolveRace();
+    await screen.untilShows(race);
+    release();
+    await screen.untilRead(3);
+    assert.equal(screen.races()[0], race);
+  },
+
+  "an error page isn't shown, and the read is tried again": (screen) =>
+    survivesBadRead(screen, reply(502, "<main>Bad gateway</main>")),
+
+  "a read that gets no reply is tried again": (screen) =>
+    survivesBadRead(screen, () => Promise.reject(new TypeError("fetch failed"))),
+
+  async "a screen whose stream has gone silent keeps catching up"(screen) {
+    await openAndSettle(screen);
+    screen.isDeaf = true;
+    for (let count = 0; count < 2; count++) {
+      const race = await resolveRace();
+      screen.moveClock(30_000);
+      await screen.untilShows(race);
+    }
+  },
+
+  async "a stream that's refused is opened again"(screen) {
+    screen.streamFaults.push(reply(503, ""), reply(429, ""));
+    await screen.open();
+    const race = await resolveRace();
+    for (const errors of [1, 2]) {
+      await until("the stream is refused", () => screen.streamErrors === errors);
+      screen.moveClock(5_000);
+    }
+
+    await screen.untilShows(race);
+    await screen.untilShows(await resolveRace());
+  },
+
+  async "a screen outlasts a restart, with just one stream"(screen) {
+    await openAndSettle(screen);
+    server.kill("SIGKILL");
+    await once(server, "exit");
+    await until("the stream breaks", () => screen.streamErrors === 1);
+    await startServer();
+    const race = await resolveRace();
+    screen.moveClock(5_000);
+    await screen.untilShows(race);
+    await screen.untilShows(await resolveRace());
+    assert.equal(screen.streams.length, 1);
+  },
+};
+
+async function main() {
+  // A browser only logs a failed read that the script doesn't catch. Anything else is a bug.
+  process.on("unhandledRejection", (error) => {
+    if (error.message !== "fetch failed" && error.name !== "AbortError") throw error;
+  });
+  process.on("exit", () => server?.kill("SIGKILL"));
+
+  await startServer();
+  const { token } = await post("/login", null, JSON.stringify(official));
+  const newKey = JSON.stringify({ label: "camera", password: official.password });
+  cameraKey = (await post("/keys", token, newKey)).key;
+  for (const [title, test] of Object.entries(tests)) {
+    console.log(title);
+    const screen = new Screen();
+    await test(screen);
+    screen.closing.abort();
+  }
+}
+
+main().then(
+  () => process.exit(0),
+  (error) => {
+    console.error(error);
+    process.exit(1);
+  },
+);
