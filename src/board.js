@@ -7,9 +7,11 @@ async function refresh() {
   const response = await fetch(location.href, { cache: "no-store" });
   if (!response.ok) return;
   const page = new DOMParser().parseFromString(await response.text(), "text/html");
+  const results = page.querySelector("main");
+  if (!results) return; // Something else answered, such as a network's sign-in page.
   if (turn < shown) return; // A later request was answered first.
   shown = turn;
-  document.querySelector("main").replaceWith(page.querySelector("main"));
+  document.querySelector("main").replaceWith(results);
 }
 
 function listen() {

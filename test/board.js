@@ -269,6 +269,9 @@ const tests = {
   "an error page isn't shown, and the read is tried again": (screen) =>
     survivesBadRead(screen, reply(502, "<main>Bad gateway</main>")),
 
+  "a network's sign-in page doesn't wipe the screen": (screen) =>
+    survivesBadRead(screen, reply(200, "<h1>Sign in to the stadium's Wi-Fi</h1>")),
+
   "a read that gets no reply is tried again": (screen) =>
     survivesBadRead(screen, () => Promise.reject(new TypeError("fetch failed"))),
 
