@@ -144,6 +144,15 @@ test "only a key that hasn't been revoked can upload" with scenarios {
   })
 }
 
+test "a key still works after its maker changes their password" with scenarios {
+  with_server(() => {
+    station = camera()
+    change = `{"password":"a long password","new_password":"a longer password"}`
+    expect official().post("/password", change).status() == 200
+    expect upload_final(station, 1).status() == 201
+  })
+}
+
 fn names_field(reply: Reply, field: Str) -> Bool {
   reply.status() == 400 and reply.text_at("field") == field
 }
@@ -241,6 +250,21 @@ test "only an official can download a scan, and it's the file that was judged" w
     expect codec.hex(sha256.sha256(file)) == result.text_at("scan_sha256")
     expect judge.get("/races/8/scan").status() == 404
     for client in [anonymous(), station] { expect client.get("/races/7/scan").status() == 401 }
+  })
+}
+
+test "a result and its scan are still there a year later" with scenarios {
+  with_server(() => {
+    result = upload_final(camera(), 7)
+    for _ in 0..2 {
+      wait(183 * day)
+      power_loss()
+      start([])
+    }
+
+    wait(2 * day)
+    expect anonymous().get("/races/7").body == result.body
+    expect official().get("/races/7/scan").bytes() == final(7).file()
   })
 }
 
@@ -363,6 +387,17 @@ test "every open page is told when a race is resolved, and only then" with scena
     expect upload_final(station, 2).status() == 200
     expect upload(station, "3", finalists, "junk").status() == 422
     expect screens[0].read_for(5s).is_empty()
+  })
+}
+
+test "a thousand pages at one address are all told of a race" with scenarios {
+  set_time_limit(120s)
+  with_server(() => {
+    station = camera()
+    screens = List.filled_by(1_000, _ => anonymous().stream("/events"))
+    for screen in screens { expect screen.next(1s).contains("changed") }
+    expect upload_final(station, 1).status() == 201
+    for screen in screens { expect screen.next(1s).contains("changed") }
   })
 }
 
