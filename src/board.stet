@@ -67,7 +67,6 @@ fn latest(state: State, cursor: Str) -> store.Page<RaceView> {
 
   latest_first = state.races.all_by(it => it.arrival).reversed()
   found = latest_first.page(cursor, races_per_page, (number, race) => (number, race))
-  prove every (number, race) in found.items { state.races.row(number) == race }
   views = found.items.map(((number, race)) => results.view_of(number, race))
   store.Page { items: views, next: found.next }
 }

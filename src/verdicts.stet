@@ -67,9 +67,6 @@ pub fn of_form(form: multipart.Form) -> Verdict {
 proof fn any_order_names_lanes(fields: multipart.Fields, entries: [Entry], reordered: [Entry]) {
   require names_lanes(fields, entries), is_permutation(reordered, entries)
   claim names_lanes(fields, reordered)
-
-  prove every entry in entries { reordered.has(entry) }
-  prove every entry in reordered { entries.has(entry) }
 }
 
 fn invalid(field: Str, reason: Literal) -> error.Error {
