@@ -99,13 +99,14 @@ fn race_table(race: RaceView) -> Html {
   claim result.text().bytes.starts_with("<table>\n" + caption)
   claim result.text().bytes.ends_with("<tbody>" + body + "</tbody>\n</table>")
 
-  rows = race.results.map(lane => lane_row(lane, race.results))
-  proof flat_map_same(
-    rows,
-    row => row.text().bytes,
-    race.results,
-    line => row_markup(line, race.results),
-  )
+  lines = race.results
+  var rows: Html = ""
+  for at, lane in lines {
+    invariant rows.text().bytes == lines[..at].flat_map(line => row_markup(line, lines))
+
+    rows.add(lane_row(lane, lines))
+  }
+
   """
     <table>
     <caption>Race {race.race}</caption>
