@@ -36,6 +36,7 @@
 - A form with an unknown field is refused. An athlete's name may be up to 400 bytes.
 - The page shows ten races at a time, latest first. It marks a dead heat with "=", and shows the
   thousandths where official times are equal.
+- An open page also reads the results every 30 seconds. If that fails, it keeps what it shows.
 - One address may have 1,000 results pages listening for updates.
 - Nobody can sign up. Starting with another `OFFICIAL_NAME` adds another official, and none can be
   removed. A camera's key works until it's revoked, even if its maker changes their password.

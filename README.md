@@ -41,25 +41,60 @@ The reply's `results` has a line for each lane, in finishing order. If an athlet
 An upload may be 128 MiB. The largest takes about 2 seconds and 530 MB of memory.
 
 ## What's proved
+The proofs follow a race from the parsed form to its JSON and its table on the page. They assume
+that the libraries work as their authors say, and that the store reads back what it saved.
+
+**The file** (src/scans.stet, against src/scan_format.stet)
+- A file is decoded exactly when it follows FORMAT.md, and then every field and pixel is what the
+  file says.
+- No file can make decoding or judging panic.
+
+**Times and places** (src/timing.stet, src/torso.stet, src/ranking.stet, src/judging.stet)
 - A raw time is the first thousandth that isn't before its column, and an official time is that
   rounded up to the hundredth. So no time is faster than the column that it came from.
 - A later column never gives an earlier time.
 - A finisher's place is one more than the number who beat them, by hundredths and then thousandths.
   Two share a place exactly when their thousandths are equal. Nobody is listed above someone who
-  beat them, and those who didn't finish have no place.
+  beat them, those who didn't finish have no place, and ties are listed by lane.
 - Each lane assignment that's judged is in the result exactly once. Its time is that of the first
   column in its lane that shows a torso, as NOTES.md defines one, and it has none only if no column
   does. Judging refuses a race only for a lane that's named twice, missing or cut off.
-- A file is decoded exactly when it follows FORMAT.md, and then every field and pixel is what the
-  file says.
-- No file can make decoding or judging panic.
+
+**The upload and the store** (src/verdicts.stet, src/uploads.stet, src/state.stet)
+- A judged form has a line for each of its `lane` fields, with that lane and name, and no others.
+  Each line is what the form's file shows, and the form and the file name the same race.
+- Those lines are stored under that number, and no other code makes a race. The file that's handed
+  to the store is the form's. If the race was already stored, the upload only succeeds with the same
+  lines and the same SHA-256.
+- Every stored race has at least one line, has each lane once, is ordered and placed as above, and
+  gives no later column an earlier time.
 - No route changes or removes a stored race.
 
-## What's checked at run time, or only tested
-Every change to the store is checked for a race that wasn't added with a camera's key.
+**What's shown** (src/results.stet, src/board.stet)
+- `GET /races/:number` returns the stored race, or 404 if there's none, and an upload's reply is the
+  stored race too. Its lines have the stored order, places, lanes, names and columns, and mark a
+  dead heat exactly where two have the same thousandths. Its JSON reads back as the same values.
+- A written time reads back as the stored thousandths, rounded up to the hundredth if it's official.
+- Each race that's picked for the page is a stored one. Its table has its number, and a row for each
+  of those lines in order, with the place, "=" for a dead heat, the lane, the escaped name, the time
+  or "DNF", and the thousandths where official times are equal.
 
-The rest is only tested: reading the form, that the torso
-rule ignores heads and arms (on drawn athletes, not real ones), passing the judged result on to the
-store, the JSON and the page, writing times as text, who may use each route, and that results and
-scans survive crashes and disk faults. The server's events are tested, but the page's script,
-src/board.js, hasn't been run in a browser.
+## What's checked at run time
+- Every change to the store is checked for a race that wasn't added with a camera's key.
+- A race that's read from the disk is checked against the rules for a stored race.
+
+## What's only tested
+- That the torso rule ignores heads and arms. That's on drawn athletes, in even and uneven lanes and
+  on plain and patchy tracks, and not on real ones.
+- Splitting the request into a form, that a well-formed one is accepted, and that a repeat gets 200.
+- That results and scans survive crashes, disk faults and a year's wait, and that the download is
+  the uploaded file.
+- The JSON's field names, and how a time is split into hours, minutes and seconds.
+- Which races the page picks, their order, and putting their tables into the page.
+- Who may use each route, and the server's events.
+- The page's script. test/board.js runs it against the built server, through failed, late and
+  foreign replies, refused and silent streams, and a restart. That test needs Node 20.15 or later on
+  the PATH as `nodejs`. It uses a stand-in for the browser, and nothing has run the page in a real
+  one.
+
+To run it all, use `stet prove --thorough` and `stet test --thorough --scripts`.
