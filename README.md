@@ -63,9 +63,9 @@ that the libraries work as their authors say, and that the store reads back what
 **The upload and the store** (src/verdicts.stet, src/uploads.stet, src/state.stet)
 - A judged form has a line for each of its `lane` fields, with that lane and name, and no others.
   Each line is what the form's file shows, and the form and the file name the same race.
-- Those lines are stored under that number, and no other code makes a race. The file that's handed
-  to the store is the form's. If the race was already stored, the upload only succeeds with the same
-  lines and the same SHA-256.
+- Saving a judged race stores those lines under that number, and no other code outside
+  src/state.stet can make a race. If it was already stored, saving only succeeds with the same lines
+  and the same SHA-256. The file that's handed to the store is the form's.
 - Every stored race has at least one line, has each lane once, is ordered and placed as above, and
   gives no later column an earlier time.
 - No route changes or removes a stored race.
