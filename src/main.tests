@@ -208,6 +208,15 @@ test "a race that can't be judged is refused, and can be sent again" with scenar
   })
 }
 
+test "a scan that starts as the winner's torso leaves the line is refused" with scenarios {
+  with_server(() => {
+    station = camera()
+    late_start = Shot { ..final(1), patches: runner(1, 179) + runner(2, -40) }.file()
+    expect is_refused(upload(station, "1", finalists, late_start), "cut_off")
+    expect upload_final(station, 1).text_at("results.0.athlete") == "Bo Ek"
+  })
+}
+
 test "the same upload gets the first result, and a different one can't replace it" with scenarios {
   with_server(() => {
     station = camera()
