@@ -76,6 +76,13 @@ pub data Recording {
   picture: List<u8>,
 }
 
+// Returns what the camera would have recorded from column `start` up to `end`, with the same
+// header.
+pub fn Recording.cropped(self, start: Int, end: Int) -> Recording {
+  rows = @background.size
+  Recording { ..self, columns: u32(end - start), picture: @picture[start * rows..end * rows] }
+}
+
 pub type BlockSize = Int where 1 <= it <= 0x7fff
 
 pub fn Recording.file(self, max_block: BlockSize = 0x7fff) -> List<u8> {

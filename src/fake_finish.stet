@@ -26,6 +26,9 @@ pub fn Finish.place_of(self, drawn: Drawn) -> Int? {
   1 + @lanes.count(other => other.time is some(theirs) and theirs < own)
 }
 
+// How many columns each torso was drawn in.
+pub fn Finish.torso_columns(self) -> Int { columns_per_hundredth(@recording.columns_per_second) }
+
 // Counts up to the column, so as to share no formula with the service.
 fn time_of(recording: Recording, column: Int) -> Int {
   (start, rate) = (Int(recording.start_micros), Int(recording.columns_per_second))

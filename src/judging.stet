@@ -8,14 +8,15 @@ import ./torso
 // Why a race can't be judged from this upload.
 pub type Refusal = repeated(Lane) | not_in_scan(Lane) | cut_off(Lane)
 
-// Whether this is what the scan shows in the athlete's lane.
+// Whether this is what the scan shows in the athlete's lane, and no torso that it cuts off could
+// change that.
 pub spec fn is_true_to(scan: Scan, run: Run) -> Bool {
   any band in scan.bands {
     band.lane == run.entry.lane and match run.crossing {
       some(Crossing { column, time }) => time == scan.timebase.time_of(column)
         and torso.shows_torso(scan, band, column)
-        and every earlier in 0..column { not torso.shows_torso(scan, band, earlier) }
-      none => every column in 0..scan.columns { not torso.shows_torso(scan, band, column) }
+        and torso.is_clear_before(scan, band, column)
+      none => torso.is_clear_before(scan, band, scan.columns)
     }
   }
 }

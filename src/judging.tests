@@ -51,3 +51,24 @@ test "uneven lanes on an uneven track are each judged by their own rows" (seed: 
     expect place == finish.place_of(drawn)
   }
 }
+
+test "a scan with any part of a torso gives its true column, or is refused" (seed: u64, at: u16) {
+  finish = fake_finish.of_seed(seed)
+  columns = Int(finish.recording.columns)
+  cut = 1 + at % (columns - 1)
+  (start, end) = each((0, cut), (cut, columns))
+  scan = scans.decode(finish.recording.cropped(start, end).file())
+
+  // A flash that's cut off can't be told from a torso that is, so it's refused too.
+  starts_in_flash = 1 <= start < finish.torso_columns()
+  for drawn in finish.lanes {
+    first = drawn.column else continue
+    after = first + finish.torso_columns()
+    entry = Entry { lane: drawn.lane, athlete: "Ann" }
+    if start < first and after <= end and not starts_in_flash {
+      expect run_of(scan, entry).crossing?.column == first - start
+    } else if start < after and first < end {
+      expect run_of(scan, entry) fails :cut_off(_)
+    }
+  }
+}

@@ -29,6 +29,7 @@ pub type Scan {
   pub readonly background: List<u8>,
   pixels: List<u8>,
 }
+  claim @columns > 0
   claim @pixels.size == @columns * @background.size
   claim every band in @bands { band.first_row + band.rows <= @background.size }
 

@@ -64,11 +64,24 @@ spec fn is_wide_at(scan: Scan, band: Band, column: Int) -> Bool {
     and has_wide_stretch(scan.column(column)[top..bottom], scan.background[top..bottom])
 }
 
+spec fn torso_columns(scan: Scan) -> Int { (scan.timebase.columns_per_second + 99) / 100 }
+
 // Whether the lane shows a torso's width for a hundredth of a second, from this column on.
 pub spec fn shows_torso(scan: Scan, band: Band, column: Int) -> Bool {
-  every later in column..column + (scan.timebase.columns_per_second + 99) / 100 {
-    is_wide_at(scan, band, later)
+  every later in column..column + torso_columns(scan) { is_wide_at(scan, band, later) }
+}
+
+// Whether a torso could have reached the line at this column, which may be before the scan's first.
+// Anything may have been on the line while the camera wasn't recording.
+spec fn may_be_torso(scan: Scan, band: Band, column: Int) -> Bool {
+  every later in column..column + torso_columns(scan) {
+    later < 0 or later >= scan.columns or is_wide_at(scan, band, later)
   }
+}
+
+// Whether no torso that the scan has any part of could have reached the line before column `end`.
+pub spec fn is_clear_before(scan: Scan, band: Band, end: Int) -> Bool {
+  every column in 1 - torso_columns(scan)..end { not may_be_torso(scan, band, column) }
 }
 
 // Whether a torso was already on the line when the scan started, or the scan ends too soon to tell
@@ -85,13 +98,10 @@ pub fn find(scan: Scan, band: Band) -> Sighting {
   require scan.bands.has(band)
   claim (result is :cut_off) == is_cut_off(scan, band)
   claim if result is :crossed(column) {
-    shows_torso(scan, band, column)
-      and every earlier in 0..column { not shows_torso(scan, band, earlier) }
+    shows_torso(scan, band, column) and is_clear_before(scan, band, column)
   }
 
-  claim if result is :nobody {
-    every column in 0..scan.columns { not shows_torso(scan, band, column) }
-  }
+  claim if result is :nobody { is_clear_before(scan, band, scan.columns) }
 
   (top, bottom) = (Int(band.first_row), Int(band.first_row) + band.rows)
   columns_needed = scan.timebase.columns_per_second.ceil_div(100)
