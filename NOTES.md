@@ -12,8 +12,8 @@
   that's the shade of the track, would be listed as not finishing.
 - **What if the scan can't show how a lane finished?** The whole upload is refused, so that the
   station can send a better one, since a time or "did not finish" could be false. That's when the
-  scan has no rows for a named lane, starts with a torso already on the line, or ends less than a
-  hundredth of a second into what may be the lane's first.
+  scan has no rows for a named lane, starts with anything as wide as a torso on the line, even a
+  flash, or ends less than a hundredth of a second into what may be the lane's first torso.
 - **What about races that don't finish in lanes?** The spec only speaks of lanes, so a lane has one
   athlete, who is given the first torso in it. The scan should cover just the finish, and no earlier
   lap. A torso in a lane that isn't named is ignored.

@@ -59,6 +59,8 @@ that the libraries work as their authors say, and that the store reads back what
 - Each lane assignment that's judged is in the result exactly once. Its time is that of the first
   column in its lane that shows a torso, as NOTES.md defines one, and it has none only if no column
   does. Judging refuses a race only for a lane that's named twice, missing or cut off.
+- No lane gets a time, or "did not finish", if its first torso may be one that the start or the end
+  of the scan cuts through.
 
 **The upload and the store** (src/verdicts.stet, src/uploads.stet, src/state.stet)
 - A judged form has a line for each of its `lane` fields, with that lane and name, and no others.

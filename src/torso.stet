@@ -84,10 +84,11 @@ pub spec fn is_clear_before(scan: Scan, band: Band, end: Int) -> Bool {
   every column in 1 - torso_columns(scan)..end { not may_be_torso(scan, band, column) }
 }
 
-// Whether a torso was already on the line when the scan started, or the scan ends too soon to tell
-// if something is the first one. Either a time or "did not finish" could then be false.
+// Whether what may be a torso was already on the line when the scan started, or the scan ends too
+// soon to tell if something is the first one. Either a time or "did not finish" could then be
+// false.
 pub spec fn is_cut_off(scan: Scan, band: Band) -> Bool {
-  shows_torso(scan, band, 0)
+  is_wide_at(scan, band, 0)
     or (is_wide_at(scan, band, scan.columns - 1)
       and every column in 0..scan.columns { not shows_torso(scan, band, column) })
 }
@@ -112,12 +113,16 @@ pub fn find(scan: Scan, band: Band) -> Sighting {
     // The columns since `start` are all wide enough, and no torso began before them.
     invariant every wide in start..column { is_wide_at(scan, band, wide) }
     invariant every earlier in 0..start { not shows_torso(scan, band, earlier) }
+    invariant column == 0 or not is_wide_at(scan, band, 0)
+    invariant column == 0 or is_clear_before(scan, band, start)
 
     if not is_torso_wide(scan.column(column)[top..bottom], scan.background[top..bottom]) {
       start = column + 1
+    } else if column == 0 {
+      return :cut_off  // However soon it leaves the line, it may be the end of a torso.
     } else if column + 1 - start == columns_needed {
       prove shows_torso(scan, band, start)
-      return if start == 0 { :cut_off } else { :crossed(start) }
+      return :crossed(start)
     }
   }
 
