@@ -272,6 +272,9 @@ const tests = {
   "a network's sign-in page doesn't wipe the screen": (screen) =>
     survivesBadRead(screen, reply(200, "<h1>Sign in to the stadium's Wi-Fi</h1>")),
 
+  "a sign-in page with a main element doesn't take over the screen": (screen) =>
+    survivesBadRead(screen, reply(200, "<main><h1>Sign in to the stadium's Wi-Fi</h1></main>")),
+
   "a read that gets no reply is tried again": (screen) =>
     survivesBadRead(screen, () => Promise.reject(new TypeError("fetch failed"))),
 
