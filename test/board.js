@@ -275,6 +275,25 @@ const tests = {
   "a sign-in page with a main element doesn't take over the screen": (screen) =>
     survivesBadRead(screen, reply(200, "<main><h1>Sign in to the stadium's Wi-Fi</h1></main>")),
 
+  async "no other page is shown, however like the results page it's built"(screen) {
+    await openAndSettle(screen);
+    const before = screen.page.html;
+    const tags = new Set([...before.matchAll(/<([a-z]\w*)/g)].map((match) => match[1]));
+    for (const tag of tags) {
+      for (const name of ["", "main", "content", "results", "races", "board"]) {
+        const attributes = name && ` id="${name}" class="${name}"`;
+        const foreign = `<title>Results</title><${tag}${attributes}>Sign in</${tag}>`;
+        const reads = screen.readsEnded;
+        screen.readFaults.push(reply(200, foreign));
+        screen.moveClock(30_000);
+        await screen.untilRead(reads + 1);
+        assert.ok(screen.page.html === before, `the screen took ${foreign}`);
+      }
+    }
+
+    await screen.untilShows(await resolveRace());
+  },
+
   "a read that gets no reply is tried again": (screen) =>
     survivesBadRead(screen, () => Promise.reject(new TypeError("fetch failed"))),
 
