@@ -1,4 +1,5 @@
 // Reads the results page again whenever the server says that a race has been resolved.
+const selector = "main#photo-finish-results"; // No other site's page has this.
 let requested = 0;
 let shown = 0;
 
@@ -7,11 +8,11 @@ async function refresh() {
   const response = await fetch(location.href, { cache: "no-store" });
   if (!response.ok) return;
   const page = new DOMParser().parseFromString(await response.text(), "text/html");
-  const results = page.querySelector("main");
+  const results = page.querySelector(selector);
   if (!results) return; // Something else answered, such as a network's sign-in page.
   if (turn < shown) return; // A later request was answered first.
   shown = turn;
-  document.querySelector("main").replaceWith(results);
+  document.querySelector(selector).replaceWith(results);
 }
 
 function listen() {

@@ -53,7 +53,7 @@ fn show(_: Anyone, request: Request, position: Position) -> Response {
     {style}
     <script src="/board.js" defer></script>
     <h1>Results</h1>
-    <main>{tables}{link}</main>
+    <main id="photo-finish-results">{tables}{link}</main>
     </html>
     """)
 }

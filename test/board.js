@@ -61,14 +61,16 @@ async function resolveRace() {
 
 // ## A stand-in for the browser
 
-// Elements are found by their tags, and hold their markup.
+// Elements are found by a selector such as "main" or "main#id", and hold their markup.
 class Page {
   constructor(html) {
     this.html = html;
   }
 
-  querySelector(tag) {
-    const markup = this.html.match(new RegExp(`<${tag}[ >].*</${tag}>`, "s"))?.[0];
+  querySelector(selector) {
+    const [tag, id] = selector.split("#");
+    const opening = id ? `<${tag} id="${id}"` : `<${tag}`;
+    const markup = this.html.match(new RegExp(`${opening}[ >].*</${tag}>`, "s"))?.[0];
     if (!markup) return null;
 
     // As in a browser, anything but an element is turned into text.
@@ -267,7 +269,7 @@ const tests = {
   },
 
   "an error page isn't shown, and the read is tried again": (screen) =>
-    survivesBadRead(screen, reply(502, "<main>Bad gateway</main>")),
+    survivesBadRead(screen, reply(502, '<main id="photo-finish-results">Bad gateway</main>')),
 
   "a network's sign-in page doesn't wipe the screen": (screen) =>
     survivesBadRead(screen, reply(200, "<h1>Sign in to the stadium's Wi-Fi</h1>")),
