@@ -109,12 +109,11 @@ pub fn find(scan: Scan, band: Band) -> Sighting {
   var start = 0
   for column in 0..Int(scan.columns) {
     invariant 0 <= start <= column < start + columns_needed
+    invariant column == 0 or not is_wide_at(scan, band, 0)
 
     // The columns since `start` are all wide enough, and no torso began before them.
     invariant every wide in start..column { is_wide_at(scan, band, wide) }
-    invariant every earlier in 0..start { not shows_torso(scan, band, earlier) }
-    invariant column == 0 or not is_wide_at(scan, band, 0)
-    invariant column == 0 or is_clear_before(scan, band, start)
+    invariant column == 0 or is_clear_before(scan, band, start)  // not even before the scan
 
     if not is_torso_wide(scan.column(column)[top..bottom], scan.background[top..bottom]) {
       start = column + 1
