@@ -5,18 +5,31 @@
   time is rounded up to one, because cutting 10.0005 to 10.000 would give an official 10.00, which
   is rounded down. A time that's exactly on a hundredth stays there: 10.000 is 10.00.
 - **Can a result be corrected?** The spec doesn't say so, and the file is evidence, so a race's
-  first upload is final, even if it names the wrong athlete. A protest's ruling is kept elsewhere.
+  first upload is final, even if it names the wrong athlete or is misjudged as below. A protest's
+  ruling is kept elsewhere, and the page goes on showing the first result.
 - **What is a torso?** Here it covers a quarter of a lane's rows, with gaps of up to a 32nd of a lane
   in all, and stays on the line for a hundredth of a second. A pixel is covered if it differs from
-  the background by 32 or more. That needs trying against a real camera: a small child, or a vest
-  that's the shade of the track, would be listed as not finishing.
+  the background by 32 or more. That needs trying against a real camera, since these are misjudged
+  with no warning, against rules 1 and 5:
+  - Too early: a flash that runs into a torso's first column, or an arm that touches the head and
+    makes up the width. A change of light that lasts a hundredth gives every lane that time.
+  - Too late, or as not finishing: a small child, a vest or a hoop on it that's the shade of the
+    track, or a torso that's mostly over the lane's edge. The next lane may then get its time.
+- **Should a column that's covered from edge to edge refuse the race?** That would stop the false
+  times from a flash or a change of light. It doesn't today, because the station would have no
+  better scan to send, and officials can't enter a result by hand.
 - **What if the scan can't show how a lane finished?** The whole upload is refused, so that the
   station can send a better one, since a time or "did not finish" could be false. That's when the
   scan has no rows for a named lane, starts with anything as wide as a torso on the line, even a
   flash, or ends less than a hundredth of a second into what may be the lane's first torso.
+- **What if the scan misses a torso altogether?** That athlete is listed as not finishing, even if
+  it starts with their legs on the line, or ends with their head there. Refusing those would also
+  refuse a race in which someone fell with just an arm over the line.
 - **What about races that don't finish in lanes?** The spec only speaks of lanes, so a lane has one
   athlete, who is given the first torso in it. The scan should cover just the finish, and no earlier
   lap. A torso in a lane that isn't named is ignored.
+- **Should an official be removable?** None is today. So one who has left can still make a key, and
+  upload a final result for any race that hasn't been run.
 
 ## Rules that must always hold
 1. Nobody is given a time faster than they ran: an official time is the raw thousandths rounded up
@@ -33,10 +46,12 @@
 - A dead heat uses up the next place, as in 1, 1, 3. Those who tie or don't finish are listed by lane.
 - The race number in the form has to match the one in the scan.
 - A refused upload's file isn't kept. An accepted one is kept for good, with no quota but the disk.
+- If a kept scan is damaged or lost on the disk, its download gets 503. Uploading it again gets 200,
+  but doesn't restore it.
 - A form with an unknown field is refused. An athlete's name may be up to 400 bytes.
 - The page shows ten races at a time, latest first. It marks a dead heat with "=", and shows the
   thousandths where official times are equal.
 - An open page also reads the results every 30 seconds. If that fails, it keeps what it shows.
 - One address may have 1,000 results pages listening for updates.
-- Nobody can sign up. Starting with another `OFFICIAL_NAME` adds another official, and none can be
-  removed. A camera's key works until it's revoked, even if its maker changes their password.
+- Nobody can sign up. Starting with another `OFFICIAL_NAME` adds another official. A camera's key
+  works until it's revoked, even if its maker changes their password.

@@ -87,7 +87,8 @@ that the libraries work as their authors say, and that the store reads back what
 
 ## What's only tested
 - That the torso rule ignores heads and arms. That's on drawn athletes, in even and uneven lanes and
-  on plain and patchy tracks, and not on real ones.
+  on plain and patchy tracks, and not on real ones. A flash, a change of light or a vest that's the
+  track's shade can still give a wrong time or place, as NOTES.md describes.
 - Splitting the request into a form, that a well-formed one is accepted, and that a repeat gets 200.
 - That results and scans survive crashes, disk faults and a year's wait, and that the download is
   the uploaded file.
