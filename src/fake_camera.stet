@@ -14,6 +14,7 @@ pub data Shot {
   lanes: u8 = 4,
   lane_rows: u16 = 64,
   columns: u32 = 1_200,
+  track: u8 = track_shade,
   patches: List<Patch> = [],
 }
 
@@ -31,7 +32,7 @@ pub fn Shot.rows(self) -> Int { Int(@lanes) * @lane_rows }
 
 // Returns the pixels of every column. A patch may lie partly before or after the scan.
 pub fn Shot.picture(self) -> List<u8> {
-  var pixels = List.filled(@rows() * @columns, track_shade)
+  var pixels = List.filled(@rows() * @columns, @track)
   for patch in @patches {
     for column in max(patch.column, 0)..min(patch.column + patch.columns, @columns) {
       top = column * @rows() + (patch.lane - 1) * @lane_rows + patch.row
@@ -57,7 +58,7 @@ pub fn Shot.file_with(self, take picture: List<u8>) -> List<u8> {
     start_micros: @start_micros,
     columns: @columns,
     strips,
-    background: List.filled(@rows(), track_shade),
+    background: List.filled(@rows(), @track),
     picture,
   }.file()
 }

@@ -7,9 +7,10 @@ import tasks
 import server/access_test { Customer }
 import server/request_search
 import server/scenarios {
-  Reply, TestClient, anonymous, as_user, day, move_clock, power_loss, start, wait,
+  Reply, TestClient, anonymous, as_user, count_files_containing, day, move_clock, power_loss, start,
+  wait,
 }
-import ./fake_camera { Shot, runner }
+import ./fake_camera { Patch, Shot, runner }
 import ./fake_finish { Drawn, Finish }
 import ./results { LaneView, RaceView }
 import ./timing
@@ -214,6 +215,88 @@ test "a scan that starts as the winner's torso leaves the line is refused" with 
     late_start = Shot { ..final(1), patches: runner(1, 179) + runner(2, -40) }.file()
     expect is_refused(upload(station, "1", finalists, late_start), "cut_off")
     expect upload_final(station, 1).text_at("results.0.athlete") == "Bo Ek"
+  })
+}
+
+// The torsos in eight lanes of 122 rows reach the line at columns 110, 120 and so on.
+fn clean_race(race: u16) -> Shot {
+  torsos = List.filled_by(8, at => Patch {
+    lane: at + 1,
+    column: 110 + 10 * at,
+    columns: 50,
+    row: 40,
+    rows: 42,
+  })
+
+  Shot { race, start_micros: 9_700_000, lanes: 8, lane_rows: 122, columns: 600, patches: torsos }
+}
+
+const clean_times: List<Text> = [
+  "9.755", "9.760", "9.765", "9.770", "9.775", "9.780", "9.785", "9.790",
+]
+
+const all_eight = List.filled_by(8, at => "{at + 1}:Runner {at + 1}")
+
+// Puts every row of a clean race's lanes at one shade.
+fn light(column: Int, columns: Int, shade: u8) -> List<Patch> {
+  List.filled_by(8, at => Patch { lane: at + 1, column, columns, row: 0, rows: 122, shade })
+}
+
+fn upload_shot(client: TestClient, shot: Shot, lanes: [Text] = all_eight) -> Reply {
+  upload(client, "{shot.race}", lanes, shot.file())
+}
+
+fn is_accepted(reply: Reply, raw_times: [Text]) -> Bool {
+  reply.status() == 201
+    and reply.int_at("results.size") == raw_times.size
+    and every at, time in raw_times { reply.text_at("results.{at}.raw_time") == time }
+}
+
+fn blames_light(reply: Reply, column: Int) -> Bool {
+  is_refused(reply, "bad_light") and reply.text_at("message").contains("column {column} ")
+}
+
+test "a change of light is refused, until the scan has the new background" with scenarios {
+  with_server(() => {
+    (station, clean) = (camera(), clean_race(1))
+    dimmed = Shot { ..clean, patches: light(50, 550, 110) + clean.patches }
+    expect blames_light(upload_shot(station, dimmed), 50)
+    expect anonymous().get("/races/1").status() == 404
+    expect count_files_containing("FINS") == 0
+    expect is_accepted(upload_shot(station, Shot { ..clean, track: 110 }), clean_times)
+    expect count_files_containing("FINS") == 1
+  })
+}
+
+test "a flash of light is refused only if it would give a named lane its time" with scenarios {
+  with_server(() => {
+    (station, clean) = (camera(), clean_race(1))
+    flashed = Shot { ..clean, patches: clean.patches + light(110, 10, 255) }
+    expect blames_light(upload_shot(station, flashed), 110)
+    expect blames_light(upload_shot(station, flashed, ["2:Bo"]), 110)
+    expect is_accepted(upload_shot(station, flashed, ["8:Hal"]), ["9.790"])
+
+    patches = clean.patches + light(50, 10, 255) + light(300, 100, 255)
+    expect is_accepted(upload_shot(station, Shot { ..clean_race(2), patches }), clean_times)
+  })
+}
+
+// All eight torsos begin at column 110. The first `wider` have 92 rows, and the rest have 91.
+fn abreast(race: u16, wider: Int) -> Shot {
+  patches = clean_race(race).patches.map(torso => {
+    Patch { ..torso, column: 110, row: 15, rows: if torso.lane <= wider { 92 } else { 91 } }
+  })
+
+  Shot { ..clean_race(race), patches }
+}
+
+test "torsos are taken for light once they cover three quarters of the lanes" with scenarios {
+  with_server(() => {
+    station = camera()
+    reply = upload_shot(station, abreast(1, wider: 3))
+    expect is_accepted(reply, List.filled(8, "9.755"))
+    expect json.decode<RaceView>(reply.body).results.all(line => line.dead_heat and line.place == 1)
+    expect blames_light(upload_shot(station, abreast(2, wider: 4)), 110)
   })
 }
 
