@@ -104,3 +104,39 @@ fn covering(track: u8, edit rng: Rng) -> u8 {
   contrast = 32 + rng.below(96)
   u8(if track < 128 { track + contrast } else { track - contrast })
 }
+
+fn lane_rows(recording: Recording) -> List<Int> {
+  recording.strips.flat_map(strip => List.filled_by(strip.rows, at => strip.first_row + at))
+}
+
+fn is_covered(recording: Recording, column: Int, row: Int) -> Bool {
+  (
+    Int(recording.picture[column * recording.background.size + row]) - recording.background[row]
+  ).abs() > 31
+}
+
+// Whether at most a quarter of this column's lane rows show the track.
+pub fn hides_track(recording: Recording, column: Int) -> Bool {
+  rows = lane_rows(recording)
+  rows.count(row => not is_covered(recording, column, row)) <= rows.size / 4
+}
+
+// Adds up to three spells of light to a finish, in the middle of its scan. Each of their columns
+// has just enough rows covered to hide the track, or one row too few.
+pub fn with_light(finish: Finish, seed: u64) -> Recording {
+  var rng = random.new(seed), recording = copy finish.recording, rows = lane_rows(finish.recording)
+  length = finish.torso_columns()
+  for _ in 0..=rng.below(3) {
+    start = 2 * length + rng.below(2 * length)
+    for column in start..=start + rng.below(length) {
+      rng.shuffle(edit rows)
+      uncovered = rows.filter(row => not is_covered(recording, column, row))
+      spared = rows.size / 4 + rng.below(2)
+      for at in spared..uncovered.size {
+        cover(edit recording, (column, 1), (uncovered[at], 1), edit rng)
+      }
+    }
+  }
+
+  recording
+}

@@ -21,6 +21,11 @@ pub spec fn is_true_to(scan: Scan, run: Run) -> Bool {
   }
 }
 
+// Whether the athlete's time comes from a column that may only show a flash or a change of light.
+pub spec fn is_timed_by_light(scan: Scan, run: Run) -> Bool {
+  run.crossing is some(crossing) and torso.is_mostly_covered(scan, crossing.column)
+}
+
 // Whether the scan has no rows for this lane, or cuts off what may be a torso in it.
 spec fn is_unclear(scan: Scan, lane: Lane) -> Bool {
   scan.bands.all(band => band.lane != lane)
@@ -63,6 +68,10 @@ pub fn resolve(scan: Scan, entries: [Entry]) -> List<Standing> fails Refusal {
 
   claim if succeeds {
     every standing in result { is_true_to(scan, standing.run) }
+  }
+
+  claim if succeeds {
+    every standing in result { not is_timed_by_light(scan, standing.run) }
   }
 
   claim if succeeds { ranking.is_ranked(result) }

@@ -72,3 +72,20 @@ test "a scan with any part of a torso gives its true column, or is refused" (see
     }
   }
 }
+
+test "in any light, a race is judged unless a named lane's column hides the track" (
+  seed: u64,
+  light: u64,
+) {
+  recording = fake_finish.with_light(fake_finish.of_seed(seed), light)
+  scan = scans.decode(recording.file())
+  named = scan.bands[each(0..scan.bands.size)..]
+  entries = named.map(band => Entry { lane: band.lane, athlete: "Ann" })
+  columns = entries.filter_map(entry => run_of(scan, entry).crossing?.column)
+  if columns.any(column => fake_finish.hides_track(recording, column)) {
+    expect resolve(scan, entries) fails _
+  } else {
+    expect resolve(scan, entries).filter_map(line => line.run.crossing?.column).sorted()
+      == columns.sorted()
+  }
+}

@@ -127,3 +127,15 @@ pub fn find(scan: Scan, band: Band) -> Sighting {
 
   if start < scan.columns { :cut_off } else { :nobody }
 }
+
+spec fn covered_in(scan: Scan, band: Band, column: Int) -> Int {
+  (top, bottom) = (Int(band.first_row), Int(band.first_row) + band.rows)
+  if column < 0 or column >= scan.columns or bottom > scan.background.size { return 0 }
+  covered_before(scan.column(column)[top..bottom], scan.background[top..bottom], band.rows)
+}
+
+// Whether three quarters or more of the rows of all the scan's lanes are covered in this column.
+pub spec fn is_mostly_covered(scan: Scan, column: Int) -> Bool {
+  covered = scan.bands.sum(band => covered_in(scan, band, column))
+  4 * covered >= 3 * scan.bands.sum(band => Int(band.rows))
+}

@@ -34,13 +34,14 @@ spec fn names_lanes(fields: multipart.Fields, entries: [Entry]) -> Bool {
     }
 }
 
-// Whether the file is a scan of this race, and each line is what it shows in that lane.
+// Whether the file is a scan of this race, and each line is what it shows in that lane, in good
+// light.
 spec fn is_shown_by(file: [u8], number: RaceNumber, standings: [Standing]) -> Bool {
   opaque
 
-  scans.decode(file) returns scan
-    and scan.race == number
-    and every standing in standings { judging.is_true_to(scan, standing.run) }
+  scans.decode(file) returns scan and scan.race == number and every standing in standings {
+    judging.is_true_to(scan, standing.run) and not judging.is_timed_by_light(scan, standing.run)
+  }
 }
 
 spec fn is_result_of(form: multipart.Form, number: RaceNumber, standings: [Standing]) -> Bool {
