@@ -11,13 +11,10 @@
   in all, and stays on the line for a hundredth of a second. A pixel is covered if it differs from
   the background by 32 or more. That needs trying against a real camera, since these are misjudged
   with no warning, against rules 1 and 5:
-  - Too early: a flash that runs into a torso's first column, or an arm that touches the head and
-    makes up the width. A change of light that lasts a hundredth gives every lane that time.
+  - Too early: light on less than three quarters of the line, or an arm that touches the head and
+    makes up the width.
   - Too late, or as not finishing: a small child, a vest or a hoop on it that's the shade of the
     track, or a torso that's mostly over the lane's edge. The next lane may then get its time.
-- **Should a column that's covered from edge to edge refuse the race?** That would stop the false
-  times from a flash or a change of light. It doesn't today, because the station would have no
-  better scan to send, and officials can't enter a result by hand.
 - **What if the scan can't show how a lane finished?** The whole upload is refused, so that the
   station can send a better one, since a time or "did not finish" could be false. That's when the
   scan has no rows for a named lane, starts with anything as wide as a torso on the line, even a
@@ -41,6 +38,8 @@
 5. An athlete is timed when their torso reaches the line, and not an arm or a head.
 6. A result that was accepted, and the file that it came from, are never changed or lost.
 7. Only the camera station can upload a race.
+8. No time comes from a column that has three quarters or more of its lane rows covered. Those are
+   the rows of all the scan's lanes, named or not, and not the rows between them.
 
 ## Other rules
 - A dead heat uses up the next place, as in 1, 1, 3. Those who tie or don't finish are listed by lane.

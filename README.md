@@ -40,6 +40,21 @@ The reply's `results` has a line for each lane, in finishing order. If an athlet
 
 An upload may be 128 MiB. The largest takes about 2 seconds and 530 MB of memory.
 
+## Bad light
+A flash or a change of light can look like a torso. So if the column that would give a named lane
+its time has three quarters or more of all the lanes' rows covered, the upload gets 422 `bad_light`.
+The message names the earliest such column, counting from 0. Nothing is stored, so the station can
+send the race again:
+- If the light changed before the finish, send just the columns after the change, with their start
+  time and a background that was recorded in the new light.
+- If a flash ended before the first torso arrived, send just the columns after it, with their start
+  time.
+- If the light runs into a torso, send another camera's scan. Without one, the race has no result
+  here. Don't leave that lane out to get the rest accepted, since the first result is final.
+
+Light on less of the line can still be mistimed, with no warning. And athletes who really do cover
+three quarters of the lanes' rows are refused too, which is likelier in a scan with few lanes.
+
 ## What's proved
 The proofs follow a race from the parsed form to its JSON and its table on the page. They assume
 that the libraries work as their authors say, and that the store reads back what it saved.
@@ -58,7 +73,10 @@ that the libraries work as their authors say, and that the store reads back what
   beat them, those who didn't finish have no place, and ties are listed by lane.
 - Each lane assignment that's judged is in the result exactly once. Its time is that of the first
   column in its lane that shows a torso, as NOTES.md defines one, and it has none only if no column
-  does. Judging refuses a race only for a lane that's named twice, missing or cut off.
+  does. Judging refuses a race only for a lane that's named twice, missing or cut off, or for bad
+  light.
+- No time comes from a column with three quarters of its lane rows covered. A refusal for bad light
+  is for the earliest such column that would have given a named lane its time.
 - No lane gets a time, or "did not finish", if its first torso may be one that the start or the end
   of the scan cuts through.
 
@@ -87,7 +105,7 @@ that the libraries work as their authors say, and that the store reads back what
 
 ## What's only tested
 - That the torso rule ignores heads and arms. That's on drawn athletes, in even and uneven lanes and
-  on plain and patchy tracks, and not on real ones. A flash, a change of light or a vest that's the
+  on plain and patchy tracks, and not on real ones. Light on part of the line or a vest that's the
   track's shade can still give a wrong time or place, as NOTES.md describes.
 - Splitting the request into a form, that a well-formed one is accepted, and that a repeat gets 200.
 - That results and scans survive crashes, disk faults and a year's wait, and that the download is

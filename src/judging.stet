@@ -3,10 +3,11 @@ must not panic
 
 import ./ranking { Crossing, Entry, Lane, Run, Standing }
 import ./scans { Scan }
+import ./timing { Column }
 import ./torso
 
 // Why a race can't be judged from this upload.
-pub type Refusal = repeated(Lane) | not_in_scan(Lane) | cut_off(Lane)
+pub type Refusal = repeated(Lane) | not_in_scan(Lane) | cut_off(Lane) | bad_light(Column)
 
 // Whether this is what the scan shows in the athlete's lane, and no torso that it cuts off could
 // change that.
@@ -49,11 +50,20 @@ fn run_of(scan: Scan, entry: Entry) -> Run fails Refusal {
   }
 }
 
+// Whether this column would give a named lane its time, and is mostly covered.
+spec fn is_doubtful(scan: Scan, entries: [Entry], column: Int) -> Bool {
+  torso.is_mostly_covered(scan, column) and any entry in entries {
+    run_of(scan, entry) returns run and run.crossing?.column == column
+  }
+}
+
 spec fn is_fair_refusal(scan: Scan, entries: [Entry], refusal: Refusal) -> Bool {
   match refusal {
     :repeated(lane) => entries.count(entry => entry.lane == lane) > 1
     :not_in_scan(lane) | :cut_off(lane) =>
       entries.any(entry => entry.lane == lane) and is_unclear(scan, lane)
+    :bad_light(column) => is_doubtful(scan, entries, column)
+      and every earlier in 0..column { not is_doubtful(scan, entries, earlier) }
   }
 }
 
@@ -86,8 +96,14 @@ pub fn resolve(scan: Scan, entries: [Entry]) -> List<Standing> fails Refusal {
   for at, entry in entries {
     invariant runs.map(run => run.entry) == entries[..at]
     invariant every run in runs { is_true_to(scan, run) }
+    invariant every done, run in runs { run_of(scan, entries[done]) returns same and same == run }
 
     runs.push(run_of(scan, entry))
+  }
+
+  columns = runs.filter_map(run => run.crossing?.column)
+  if columns.filter(column => torso.has_bad_light(scan, column)).min() is some(earliest) {
+    fail Refusal.bad_light(earliest)
   }
 
   standings = ranking.rank(runs)

@@ -82,8 +82,9 @@ test "in any light, a race is judged unless a named lane's column hides the trac
   named = scan.bands[each(0..scan.bands.size)..]
   entries = named.map(band => Entry { lane: band.lane, athlete: "Ann" })
   columns = entries.filter_map(entry => run_of(scan, entry).crossing?.column)
-  if columns.any(column => fake_finish.hides_track(recording, column)) {
-    expect resolve(scan, entries) fails _
+  if columns.sorted().first_where(column => fake_finish.hides_track(recording, column))
+      is some(earliest) {
+    expect resolve(scan, entries) fails :bad_light(named_column) and named_column == earliest
   } else {
     expect resolve(scan, entries).filter_map(line => line.run.crossing?.column).sorted()
       == columns.sorted()

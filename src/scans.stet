@@ -30,6 +30,7 @@ pub type Scan {
   pixels: List<u8>,
 }
   claim @columns > 0
+  claim @bands.size <= 255
   claim @pixels.size == @columns * @background.size
   claim every band in @bands { band.first_row + band.rows <= @background.size }
 

@@ -3,7 +3,7 @@
 // From above, a torso is wider than a head, an arm or a leg, and it stays on the line for longer
 // than a camera's flash does. So a torso is whatever covers a quarter of a lane for a hundredth of
 // a second. In a lane of 1.22 m that's 30 cm across, and at a sprint about 12 cm from front to
-// back.
+// back. Light can do that too, and is only told apart by how much of the whole line it covers.
 must not panic
 
 import ./scans { Band, Scan }
@@ -138,4 +138,38 @@ spec fn covered_in(scan: Scan, band: Band, column: Int) -> Int {
 pub spec fn is_mostly_covered(scan: Scan, column: Int) -> Bool {
   covered = scan.bands.sum(band => covered_in(scan, band, column))
   4 * covered >= 3 * scan.bands.sum(band => Int(band.rows))
+}
+
+fn count_covered(pixels: [u8], background: [u8]) -> Int {
+  require pixels.size == background.size
+  claim result == covered_before(pixels, background, pixels.size)
+  claim 0 <= result <= pixels.size
+
+  var covered = 0
+  for row in 0..pixels.size {
+    invariant 0 <= covered <= row and covered == covered_before(pixels, background, row)
+
+    if is_covered(pixels[row], background[row]) { covered += 1 }
+  }
+
+  covered
+}
+
+// Athletes leave much of the line bare, but a flash or a change of light covers nearly all of it.
+pub fn has_bad_light(scan: Scan, column: Int) -> Bool {
+  require 0 <= column < scan.columns
+  claim result == is_mostly_covered(scan, column)
+
+  var covered = 0, rows = 0
+  for at, band in scan.bands {
+    invariant covered == scan.bands[..at].sum(done => covered_in(scan, done, column))
+    invariant rows == scan.bands[..at].sum(done => Int(done.rows))
+    invariant 0 <= covered <= rows <= 65_535 * at
+
+    (top, bottom) = (Int(band.first_row), Int(band.first_row) + band.rows)
+    covered += count_covered(scan.column(column)[top..bottom], scan.background[top..bottom])
+    rows += band.rows
+  }
+
+  4 * covered >= 3 * rows
 }

@@ -137,5 +137,10 @@ fn error_for(refusal: Refusal) -> error.Error {
     :repeated(lane) => error.new(422, "lane {lane} is assigned twice", code: "repeated_lane")
     :not_in_scan(lane) => error.new(422, "the scan has no lane {lane}", code: "missing_lane")
     :cut_off(lane) => error.new(422, "the scan cuts off a torso in lane {lane}", code: "cut_off")
+    :bad_light(column) => error.new(
+      422,
+      "column {column} may be light, since it covers most of the lanes",
+      code: "bad_light",
+    )
   }
 }
