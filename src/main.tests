@@ -7,8 +7,8 @@ import tasks
 import server/access_test { Customer }
 import server/request_search
 import server/scenarios {
-  Reply, TestClient, anonymous, as_user, count_files_containing, day, move_clock, power_loss, start,
-  wait,
+  Reply, TestClient, anonymous, as_user, count_files_containing, day, main_host, move_clock,
+  power_loss, read_file_bytes, remove_file, start, wait, write_file,
 }
 import ./fake_camera { Patch, Shot, runner }
 import ./fake_finish { Drawn, Finish }
@@ -342,6 +342,65 @@ test "only an official can download a scan, and it's the file that was judged" w
     expect codec.hex(sha256.sha256(file)) == result.text_at("scan_sha256")
     expect judge.get("/races/8/scan").status() == 404
     for client in [anonymous(), station] { expect client.get("/races/7/scan").status() == 401 }
+  })
+}
+
+// Returns where the disk has a scan of this race, whose number follows the signature and version.
+fn copies_of(race: u16) -> List<Text> {
+  header = concat(["FINS", [1], race.be_bytes()])
+  main_host()
+    .edit_disk(disk => disk.files.filter_map((path, contents) => if contents.starts_with(header) {
+      copy path
+    } else {
+      none
+    }))
+}
+
+type Damage = deleted | flipped(at: u16) | cut_short(by: u8)
+
+// It spares the start of the file, so that `copies_of` still finds it.
+fn damage_scan(race: u16, damage: Damage) {
+  for path in copies_of(race) {
+    var contents = read_file_bytes(path) else panic("the file has gone")
+    match damage {
+      :deleted => remove_file(path)
+      :flipped(at) => {
+        contents[7 + at % (contents.size - 7)] ^= 1
+        write_file(path, contents)
+      }
+      :cut_short(by) => write_file(path, contents[..max(contents.size - 1 - by, 7)])
+    }
+  }
+}
+
+test "a repeat puts back a scan that was lost or damaged" with scenarios {
+  with_server(() => {
+    (judge, station, clean) = (official(), camera(), clean_race(1))
+    first = upload_shot(station, clean)
+    damage_scan(1, each(Damage.deleted, :flipped(100)))
+    expect judge.get("/races/1/scan").status() == 503
+    wait(1m)
+
+    again = upload_shot(station, clean)
+    expect again.status() == 200 and again.body == first.body
+    expect judge.get("/races/1/scan").bytes() == clean.file()
+    power_loss()
+    start([])
+    expect judge.get("/races/1/scan").bytes() == clean.file()
+  })
+}
+
+test "no other upload puts back a lost scan" with scenarios {
+  with_server(() => {
+    (judge, station, clean) = (official(), camera(), clean_race(1))
+    expect upload_shot(station, clean).status() == 201
+    damage_scan(1, :deleted)
+
+    speck = Patch { lane: 1, column: 5, columns: 1, row: 5, rows: 1 }
+    expect upload_shot(station, clean, ["1:Eve"] + all_eight[1..]).status() == 409
+    expect upload_shot(station, Shot { ..clean, patches: clean.patches + [speck] }).status() == 409
+    expect is_refused(upload_shot(station, clean, all_eight + all_eight[..1]), "repeated_lane")
+    expect judge.get("/races/1/scan").status() == 503
   })
 }
 
