@@ -7,8 +7,8 @@ import tasks
 import server/access_test { Customer }
 import server/request_search
 import server/scenarios {
-  Reply, TestClient, anonymous, as_user, count_files_containing, day, main_host, move_clock,
-  power_loss, read_file_bytes, remove_file, start, wait, write_file,
+  Reply, TestClient, anonymous, as_user, becomes_true, count_files_containing, day, main_host,
+  move_clock, power_loss, read_file_bytes, remove_file, start, wait, write_file,
 }
 import ./fake_camera { Patch, Shot, runner }
 import ./fake_finish { Drawn, Finish }
@@ -401,6 +401,51 @@ test "no other upload puts back a lost scan" with scenarios {
     expect upload_shot(station, Shot { ..clean, patches: clean.patches + [speck] }).status() == 409
     expect is_refused(upload_shot(station, clean, all_eight + all_eight[..1]), "repeated_lane")
     expect judge.get("/races/1/scan").status() == 503
+  })
+}
+
+type Heat = u16 where 1 <= it <= 2
+type Step = send(Heat) | damage(Heat, Damage) | restart
+
+test "whatever has happened to the disk, an upload's success means that its scan is kept" (
+  steps: [Step; 8],
+) with scenarios {
+  with_server(() => {
+    (judge, station) = (official(), camera())
+    var first_replies = Map<Heat, Text>(), intact = Set<Heat>()
+    for step in steps {
+      wait(1s)
+      match step {
+        :send(race) => {
+          page = anonymous().get("/").body
+          reply = upload_final(station, race)
+          if first_replies.get(race) is some(first) {
+            expect reply.status() == 200 and reply.body == first
+            expect anonymous().get("/").body == page
+          } else {
+            expect reply.status() == 201
+            first_replies[race] = reply.body
+          }
+
+          intact.add(race)
+          expect becomes_true(1s, () => copies_of(race).size == 1)
+        }
+        :damage(race, damage) => {
+          damage_scan(race, damage)
+          _ = intact.swap_remove(race)
+        }
+        :restart => {
+          power_loss()
+          start([])
+        }
+      }
+
+      for race in intact {
+        expect judge.get("/races/{race}/scan").bytes() == final(race).file()
+      }
+
+      for race, first in first_replies { expect anonymous().get("/races/{race}").body == first }
+    }
   })
 }
 

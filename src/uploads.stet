@@ -47,7 +47,7 @@ fn record(edit state: State, verdict: Verdict, scan: attachments.File, now: Mome
   claim if succeeds {
     state.races.row(verdict.race) is some(kept)
       and kept.standings == verdict.standings
-      and kept.scan.sha256 == scan.sha256
+      and identical(kept.scan, scan)
       and result == http.json_of(result.status, results.view_of(verdict.race, kept))
   }
 
