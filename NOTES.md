@@ -36,7 +36,8 @@
    thousandths share the place.
 4. Every lane named in the upload is in the result once, with a time or as not finishing.
 5. An athlete is timed when their torso reaches the line, and not an arm or a head.
-6. A result that was accepted, and the file that it came from, are never changed or lost.
+6. A result that was accepted, and the file that it came from, are never changed or lost. When an
+   upload gets 200 or 201, its file can be downloaded, byte for byte.
 7. Only the camera station can upload a race.
 8. No time comes from a column that has three quarters or more of its lane rows covered. Those are
    the rows of all the scan's lanes, named or not, and not the rows between them.
@@ -45,8 +46,8 @@
 - A dead heat uses up the next place, as in 1, 1, 3. Those who tie or don't finish are listed by lane.
 - The race number in the form has to match the one in the scan.
 - A refused upload's file isn't kept. An accepted one is kept for good, with no quota but the disk.
-- If a kept scan is damaged or lost on the disk, its download gets 503. Uploading it again gets 200,
-  but doesn't restore it.
+- If a kept scan is damaged or lost on the disk, its download gets 503, or is cut short if the
+  damage is far into the file.
 - A form with an unknown field is refused. An athlete's name may be up to 400 bytes.
 - The page shows ten races at a time, latest first. It marks a dead heat with "=", and shows the
   thousandths where official times are equal.

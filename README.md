@@ -40,6 +40,12 @@ The reply's `results` has a line for each lane, in finishing order. If an athlet
 
 An upload may be 128 MiB. The largest takes about 2 seconds and 530 MB of memory.
 
+## A lost scan
+If a race's kept file is deleted or damaged, have the station repeat the upload, with the same file
+and the same names in the same lanes. That puts the file back before it answers 200, and gets an
+error if it can't. The result, its `resolved_at` and its position on the page stay as they were.
+Any other upload for that race is refused, and restores nothing.
+
 ## Bad light
 A flash or a change of light can look like a torso. So if the column that would give a named lane
 its time has three quarters or more of all the lanes' rows covered, the upload gets 422 `bad_light`.
@@ -85,10 +91,12 @@ that the libraries work as their authors say, and that the store reads back what
   Each line is what the form's file shows, and the form and the file name the same race.
 - Saving a judged race stores those lines under that number, and no other code outside
   src/state.stet can make a race. If it was already stored, saving only succeeds with the same lines
-  and the same SHA-256. The file that's handed to the store is the form's.
+  and the same SHA-256. Either way the race then holds the file that was just handed to the store,
+  which is the form's.
 - Every stored race has at least one line, has each lane once, is ordered and placed as above, and
   gives no later column an earlier time.
-- No route changes or removes a stored race.
+- No route changes or removes a stored race, except to replace its file with one that has the same
+  SHA-256.
 
 **What's shown** (src/results.stet, src/board.stet)
 - `GET /races/:number` returns the stored race, or 404 if there's none, and an upload's reply is the
@@ -100,7 +108,7 @@ that the libraries work as their authors say, and that the store reads back what
   or "DNF", and the thousandths where official times are equal.
 
 ## What's checked at run time
-- Every change to the store is checked for a race that wasn't added with a camera's key.
+- Every change to the store is checked for a race that wasn't uploaded with a camera's key.
 - A race that's read from the disk is checked against the rules for a stored race.
 
 ## What's only tested
@@ -109,7 +117,7 @@ that the libraries work as their authors say, and that the store reads back what
   track's shade can still give a wrong time or place, as NOTES.md describes.
 - Splitting the request into a form, that a well-formed one is accepted, and that a repeat gets 200.
 - That results and scans survive crashes, disk faults and a year's wait, and that the download is
-  the uploaded file.
+  the uploaded file. That includes one that a repeat has put back, which leaves one copy on the disk.
 - The JSON's field names, and how a time is split into hours, minutes and seconds.
 - Which races the page picks, their order, and putting their tables into the page.
 - Who may use each route, and the server's events.

@@ -23,7 +23,7 @@ fn watch(_: Anyone, edit out: http.Stream, request: Request) {
   // Streams are counted by address, and everyone on the stadium's network may share one.
   options = updates.Options { max_per_caller: 1_000 }
 
-  // A race is never changed or removed, so their count rises with every change to the page.
+  // A result is never changed or removed, so their count rises with every change to the page.
   updates.notify_on_change(
     request,
     "",

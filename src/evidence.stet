@@ -11,7 +11,19 @@ pub fn add_routes(edit router: http.Router<Text>) {
 }
 
 fn download(_: Staff<Text>, edit out: http.Stream, number: RaceNumber, request: Request) {
-  race = error.found(database.state().races.get(number))
   (media_type, name) = ("application/octet-stream", "race-{number}.scan")
-  attachments.send(request, database.upload_folder(), race.scan, media_type, name, edit out)
+  loop {
+    scan = kept_scan(number)
+    attachments.send(request, database.upload_folder(), scan, media_type, name, edit out) catch e {
+      // A repeat of the upload may have replaced this copy just before it was opened.
+      if out.status() == 0 and kept_scan(number) != scan { continue }
+      fail e
+    }
+
+    return
+  }
+}
+
+fn kept_scan(number: RaceNumber) -> attachments.File {
+  error.found(database.state().races.get(number)).scan
 }

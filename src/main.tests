@@ -8,7 +8,7 @@ import server/access_test { Customer }
 import server/request_search
 import server/scenarios {
   Reply, TestClient, anonymous, as_user, becomes_true, count_files_containing, day, main_host,
-  move_clock, power_loss, read_file_bytes, remove_file, start, wait, write_file,
+  move_clock, power_loss, read_file_bytes, remove_file, set_disk_fault, start, wait, write_file,
 }
 import ./fake_camera { Patch, Shot, runner }
 import ./fake_finish { Drawn, Finish }
@@ -446,6 +446,57 @@ test "whatever has happened to the disk, an upload's success means that its scan
 
       for race, first in first_replies { expect anonymous().get("/races/{race}").body == first }
     }
+  })
+}
+
+test "a repeat that can't put the scan back gets an error" with scenarios {
+  with_server(() => {
+    (judge, station) = (official(), camera())
+    first = upload_final(station, 1)
+    damage_scan(1, :deleted)
+    set_disk_fault(each(:full, :error))
+    expect upload_final(station, 1).status() >= 500
+    expect judge.get("/races/1/scan").status() == 503
+    expect anonymous().get("/races/1").body == first.body
+  })
+}
+
+test "whatever fails, a repeat loses no scan, and gets 200 only if it's kept" with scenarios {
+  set_time_limit(120s)
+  with_server(() => {
+    (judge, station) = (official(), camera())
+    races: [u16; 2] = [1, 2]
+    firsts = races.map(race => upload_final(station, race))
+    damage_scan(1, :flipped(100))
+    replies = simulate(() => tasks.map(races, race => upload_final(station, race)))
+    wait(10s)
+    power_loss()
+    start([])
+
+    for index, race in races {
+      expect anonymous().get("/races/{race}").body == firsts[index].body
+      if race == 2 or replies[index].end is :status(200) {
+        expect judge.get("/races/{race}/scan").bytes() == final(race).file()
+      }
+    }
+  })
+}
+
+test "repeats and downloads at the same time all succeed, and leave one copy" with scenarios {
+  with_server(() => {
+    (judge, station) = (official(), camera())
+    first = upload_final(station, 1)
+    simulate(only: [], () => {
+      _ = tasks.map_index(4, i => {
+        if i < 2 {
+          expect upload_final(station, 1).body == first.body
+        } else {
+          for _ in 0..3 { expect judge.get("/races/1/scan").bytes() == final(1).file() }
+        }
+      })
+    })
+
+    expect becomes_true(1s, () => copies_of(1).size == 1)
   })
 }
 

@@ -28,6 +28,15 @@ pub fn Race.new(
   Race { arrival, resolved_at, scan, standings }
 }
 
+// Whether two rows differ in nothing but which copy of the scan they hold.
+fn is_same_race(a: Race, b: Race) -> Bool {
+  Race { arrival, resolved_at, scan, standings } = a  // A new field has to be listed here.
+  arrival == b.arrival
+    and resolved_at == b.resolved_at
+    and scan.sha256 == b.scan.sha256
+    and standings == b.standings
+}
+
 pub data RaceIndexes { arrival: store.Index<Int> }
 
 pub RaceIndexes is store.Indexes<RaceNumber, Race> {
@@ -49,12 +58,16 @@ pub State is saved_state.Stored {
   fn rules(before: State, after: State, edit tx: Tx) {
     State { races } = after  // A new table won't compile until it's listed here.
 
-    is_final = races.all_old_rows(before.races, _ => false)
+    is_final = races.all_changes(before.races, (_, old_race, new_race) => {
+      first = old_race else return true
+      new_race is some(race) and is_same_race(first, race)
+    })
+
     kept_is_final = tx.keeps_rule("a resolved race is never changed or removed", is_final)
     proved require kept_is_final
 
     // Only the camera station has keys, and the id of a caller who uses one starts like this.
     by_camera = races.all_changes(before.races, (_, _, _) => tx.caller_id.starts_with("key:"))
-    tx.guard_rule("only the camera station adds a race", by_camera)
+    tx.guard_rule("only the camera station uploads a race", by_camera)
   }
 }

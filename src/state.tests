@@ -22,6 +22,17 @@ test "a race can be added, but never changed or removed" {
   expect not is_allowed("key:1", state => state.races.remove(1))
 }
 
+test "a race can't be given another scan, date or line" {
+  first = race(0)
+  other_file = Race { ..first, scan: attachments.fake_file("another scan") }
+  later = Race { ..first, resolved_at: Moment.epoch() + 1s }
+  var renamed = copy first
+  renamed.standings[0].run.entry.athlete = "Bo"
+  for changed in [other_file, later, renamed] {
+    expect not is_allowed("key:1", state => state.races.put(1, changed))
+  }
+}
+
 test "neither an official nor an anonymous caller can add a race" {
   expect not is_allowed(each("judge", ""), state => state.races.insert(2, race(1)))
 }

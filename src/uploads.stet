@@ -41,7 +41,8 @@ fn upload(camera: SignedIn<Text>, request: Request, form: multipart.Form) -> Res
   )
 }
 
-// A station that got no reply sends the same race again, so that gets the first result.
+// A station that got no reply sends the same race again, so that gets the first result. Its file
+// always replaces the kept one, which may have been lost or damaged. The store then frees that one.
 fn record(edit state: State, verdict: Verdict, scan: attachments.File, now: Moment) -> Response {
   claim if not (old state).races.has(verdict.race) { succeeds and result.status == 201 }
   claim if succeeds {
@@ -62,7 +63,9 @@ fn record(edit state: State, verdict: Verdict, scan: attachments.File, now: Mome
       )
     }
 
-    return http.json_of(200, results.view_of(number, first))
+    restored = Race(first.arrival, first.resolved_at, scan, first.standings)
+    state.races.put(number, restored)
+    return http.json_of(200, results.view_of(number, restored))
   }
 
   race = Race(arrival: state.races.size(), resolved_at: now, scan, standings: verdict.standings)
