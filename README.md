@@ -44,7 +44,8 @@ An upload may be 128 MiB. The largest takes about 2 seconds and 530 MB of memory
 If a race's kept file is deleted or damaged, have the station repeat the upload, with the same file
 and the same names in the same lanes. That puts the file back before it answers 200, and gets an
 error if it can't. The result, its `resolved_at` and its position on the page stay as they were.
-Any other upload for that race is refused, and restores nothing.
+A repeat isn't judged again, so that also works for a race that today's rules would refuse. Any
+other upload for that race is refused, and restores nothing.
 
 ## Bad light
 A flash or a change of light can look like a torso. So if the column that would give a named lane
@@ -89,6 +90,8 @@ that the libraries work as their authors say, and that the store reads back what
 **The upload and the store** (src/verdicts.stet, src/uploads.stet, src/state.stet)
 - A judged form has a line for each of its `lane` fields, with that lane and name, and no others.
   Each line is what the form's file shows, and the form and the file name the same race.
+- A form is only taken for a repeat, and not judged, if it has a stored race's number, lanes, names
+  and SHA-256. Its lines are then the stored ones.
 - Saving a judged race stores those lines under that number, and no other code outside
   src/state.stet can make a race. If it was already stored, saving only succeeds with the same lines
   and the same SHA-256. Either way the race then holds the file that was just handed to the store,

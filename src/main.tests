@@ -5,19 +5,22 @@ import multipart { Part }
 import sha256
 import tasks
 import server/access_test { Customer }
+import server/http { Response, SignedIn }
 import server/request_search
 import server/scenarios {
   Reply, TestClient, anonymous, as_user, becomes_true, count_files_containing, day, main_host,
   move_clock, power_loss, read_file_bytes, remove_file, set_disk_fault, start, wait, write_file,
 }
+import server/verbs { Verbs }
 import ./fake_camera { Patch, Shot, runner }
 import ./fake_finish { Drawn, Finish }
+import ./ranking { Crossing, Entry, Run }
 import ./results { LaneView, RaceView }
 import ./timing
 
-fn with_server(scene: fn()) {
-  scenarios.run(main, settings: ["OFFICIAL_NAME=judge", "OFFICIAL_PASSWORD=a long password"], scene)
-}
+const judge_settings: List<Str> = ["OFFICIAL_NAME=judge", "OFFICIAL_PASSWORD=a long password"]
+
+fn with_server(scene: fn()) { scenarios.run(main, settings: judge_settings, scene) }
 
 fn log_in(password: Str) -> Reply {
   anonymous().post("/login", json.object().put("name", "judge").put("password", password).finish())
@@ -311,6 +314,8 @@ test "the same upload gets the first result, and a different one can't replace i
     longer = Shot { ..final(1), columns: 241 }
     expect upload(station, "1", finalists, longer.file()).status() == 409
     expect upload(station, "1", finalists[1..], final(1).file()).status() == 409
+    twice = finalists[1..] + finalists[3..]
+    expect is_refused(upload(station, "1", twice, final(1).file()), "repeated_lane")
     expect anonymous().get("/races/1").body == first.body
   })
 }
@@ -446,6 +451,75 @@ test "whatever has happened to the disk, an upload's success means that its scan
 
       for race, first in first_replies { expect anonymous().get("/races/{race}").body == first }
     }
+  })
+}
+
+// Stores what a build that didn't look for bad light made of a change of light at column 50.
+fn misjudge(station: SignedIn<Text>, form: multipart.Form) -> Response {
+  crossing = Crossing { column: 50, time: 9_725 }
+  standings = ranking.rank([Run { entry: Entry { lane: 1, athlete: "Ann" }, crossing }])
+  folder = database.upload_folder()
+  attachments.create_many(
+    station,
+    "camera",
+    folder,
+    [form.files[0].content],
+    database,
+    (stored, tx, files) => {
+      stored.races.insert(1, state.Race(0, tx.now, files[0], standings))
+      http.empty(201)
+    },
+  )
+}
+
+fn add_earlier_routes(edit router: http.Router<Text>) {
+  officials.add_routes(edit router)
+  router.with(
+    http.Options { caller_kinds: ["team_key"] },
+    group => group.write("POST /races", misjudge),
+  )
+}
+
+fn serve_earlier_build() {
+  with saved_state.Store = database.open() {
+    members.add_admin_from_env("OFFICIAL_NAME", "OFFICIAL_PASSWORD", database, officials.role)
+    http_config = http.Config { staff_role: officials.role }
+    http.serve(
+      "127.0.0.1",
+      scenarios.port,
+      http_config,
+      sign_in,
+      http.coded_errors,
+      add_earlier_routes,
+      store: database.upkeep(),
+    )
+  }
+}
+
+fn either_build() -> u8 {
+  if Env.get("BUILD") != "earlier" { return main() }
+  serve_earlier_build() catch _ { return 1 }
+  0
+}
+
+test "a repeat isn't judged again, so it puts back a scan that today's rules refuse"
+    with scenarios {
+  scenarios.run(either_build, settings: judge_settings + ["BUILD=earlier"], () => {
+    (judge, station, clean) = (official(), camera(), clean_race(1))
+    dimmed = Shot { ..clean, patches: light(50, 550, 110) + clean.patches }
+    expect upload_shot(station, dimmed, ["1:Ann"]).status() == 201
+    start(["BUILD=this"])
+    first = anonymous().get("/races/1")
+    expect first.text_at("results.0.raw_time") == "9.725"
+    damage_scan(1, :deleted)
+
+    expect blames_light(upload_shot(station, dimmed, ["1:Eve"]), 50)
+    expect upload_shot(station, clean, ["1:Ann"]).status() == 409
+    expect judge.get("/races/1/scan").status() == 503
+
+    again = upload_shot(station, dimmed, ["1:Ann"])
+    expect again.status() == 200 and again.body == first.body
+    expect judge.get("/races/1/scan").bytes() == dimmed.file()
   })
 }
 

@@ -30,7 +30,8 @@ fn upload(camera: SignedIn<Text>, request: Request, form: multipart.Form) -> Res
     contents.size == 1 and form.files.size == 1 and contents[0] == form.files[0].content
   }
 
-  verdict = request.compute(() => verdicts.of_form(form))
+  stored = database.state()
+  verdict = request.compute(() => verdicts.of_repeat(form, stored) else verdicts.of_form(form))
   attachments.create_many(
     camera,
     "camera",

@@ -1,11 +1,14 @@
 // Reads the camera station's form, and judges the race in it.
+import codec
 import error
 import multipart
+import sha256
 import ./judging { Refusal }
 import ./ranking { Athlete, Entry, Lane, Standing }
 import ./scans { RaceNumber }
+import ./state { State }
 
-// A race's result. Other modules can only get one from `of_form`.
+// A race's result. Other modules can only get one from `of_form` or `of_repeat`.
 pub type Verdict { pub readonly race: RaceNumber, pub readonly standings: List<Standing> }
   claim ranking.is_result(@standings)
 
@@ -57,12 +60,32 @@ pub fn of_form(form: multipart.Form) -> Verdict {
   claim if succeeds { is_result_of(form, result.race, result.standings) }
 
   (race, entries) = read_fields(form.fields)
-  [file] = form.files else fail invalid("scan", "has to be the form's one file")
-  if file.header.field_name != "scan" { fail invalid("scan", "has to be the form's one file") }
-
-  standings = judge(race, file.content, entries)
+  standings = judge(race, scan_in(form), entries)
   proof any_order_names_lanes(form.fields, entries, standings.map(standing => standing.run.entry))
   Verdict { race, standings }
+}
+
+// Returns the stored result, if the form has the file and the lanes that it came from. That file
+// isn't judged again, since the rules may have changed since it was accepted.
+pub fn of_repeat(form: multipart.Form, state: State) -> Verdict? {
+  claim if succeeds and result is some(verdict) {
+    state.races.row(verdict.race) is some(first)
+      and verdict.standings == first.standings
+      and names_race(form.fields, verdict.race)
+      and names_lanes(form.fields, first.standings.map(standing => standing.run.entry))
+      and form.files.size == 1
+      and codec.hex(sha256.sha256(form.files[0].content)) == first.scan.sha256
+  }
+
+  (race, entries) = read_fields(form.fields)
+  first = try state.races.get(race)
+  stored = first.standings.map(standing => standing.run.entry)
+  has_same_lanes = entries.size == stored.size
+    and entries.all(entry => stored.has(entry))
+    and stored.all(entry => entries.has(entry))
+  if not has_same_lanes { return none }
+  if codec.hex(sha256.sha256(scan_in(form))) != first.scan.sha256 { return none }
+  Verdict { race, standings: first.standings }
 }
 
 proof fn any_order_names_lanes(fields: multipart.Fields, entries: [Entry], reordered: [Entry]) {
@@ -72,6 +95,12 @@ proof fn any_order_names_lanes(fields: multipart.Fields, entries: [Entry], reord
 
 fn invalid(field: Str, reason: Literal) -> error.Error {
   error.with_field(error.bad_request("{reason}"), field)
+}
+
+fn scan_in(form: multipart.Form) -> [u8] {
+  [file] = form.files else fail invalid("scan", "has to be the form's one file")
+  if file.header.field_name != "scan" { fail invalid("scan", "has to be the form's one file") }
+  file.content
 }
 
 fn read_fields(fields: multipart.Fields) -> (RaceNumber, List<Entry>) {
