@@ -8,8 +8,9 @@ import server/access_test { Customer }
 import server/http { Response, SignedIn }
 import server/request_search
 import server/scenarios {
-  Reply, TestClient, anonymous, as_user, becomes_true, count_files_containing, day, main_host,
-  move_clock, power_loss, read_file_bytes, remove_file, set_disk_fault, start, wait, write_file,
+  Reply, TestClient, anonymous, as_user, becomes_true, checkpoint, count_files_containing, day,
+  main_host, move_clock, power_loss, read_file_bytes, remove_file, set_disk_fault, start, wait,
+  write_file,
 }
 import server/verbs { Verbs }
 import ./fake_camera { Patch, Shot, runner }
@@ -22,11 +23,13 @@ const judge_settings: List<Str> = ["OFFICIAL_NAME=judge", "OFFICIAL_PASSWORD=a l
 
 fn with_server(scene: fn()) { scenarios.run(main, settings: judge_settings, scene) }
 
-fn log_in(password: Str) -> Reply {
-  anonymous().post("/login", json.object().put("name", "judge").put("password", password).finish())
+fn log_in(password: Str, name: Str = "judge") -> Reply {
+  anonymous().post("/login", json.object().put("name", name).put("password", password).finish())
 }
 
-fn official() -> TestClient { as_user("judge").with_login(log_in("a long password")) }
+fn official(name: Str = "judge") -> TestClient {
+  as_user(name).with_login(log_in("a long password", name))
+}
 
 const new_key = `{"label":"finish line","password":"a long password"}`
 
@@ -154,6 +157,56 @@ test "a key still works after its maker changes their password" with scenarios {
     change = `{"password":"a long password","new_password":"a longer password"}`
     expect official().post("/password", change).status() == 200
     expect upload_final(station, 1).status() == 201
+  })
+}
+
+test "a removed official is shut out for good, and nothing else changes" with scenarios {
+  with_server(() => {
+    start(["OFFICIAL_NAME=kim"])
+    (judge, kim) = (official(), official("kim"))
+    (judges_key, kims_key) =
+      (holder_of(judge.post("/keys", new_key)), holder_of(kim.post("/keys", new_key)))
+    result = upload_final(kims_key, 1)
+
+    starts: List<List<Text>> = [
+      ["OFFICIAL_NAME=judge", "REMOVE_OFFICIAL=kim"],
+      ["OFFICIAL_NAME=kim", "REMOVE_OFFICIAL="],
+    ]
+    for at, variables in starts {
+      start(variables)
+      expect log_in("a long password", "kim").status() == 401
+      expect kim.get("/keys").status() == 401
+      expect upload_final(kims_key, 9).status() == 401
+
+      expect judge.get("/keys").int_at("keys.size") == 1
+      expect upload_final(judges_key, u16(2 + at)).status() == 201
+      expect anonymous().get("/races/1").body == result.body
+      expect judge.get("/races/1/scan").bytes() == final(1).file()
+      power_loss()
+    }
+  })
+}
+
+test "removing a name that no official has is reported, and the service starts" with scenarios {
+  with_server(() => {
+    (judge, station, since) = (official(), camera(), checkpoint())
+    start(["REMOVE_OFFICIAL=nobody"])
+    expect since.log_lines()
+      .any(line => line.contains("no such official") and line.contains("nobody"))
+    expect judge.get("/keys").status() == 200 and upload_final(station, 1).status() == 201
+  })
+}
+
+test "the last official can be removed while OFFICIAL_NAME names them, and another added"
+    with scenarios {
+  with_server(() => {
+    for setting in ["REMOVE_OFFICIAL=Judge", "REMOVE_OFFICIAL="] {
+      start([setting])
+      expect log_in("a long password").status() == 401
+    }
+
+    start(["OFFICIAL_NAME=lee"])
+    expect official("lee").post("/keys", new_key).status() == 201
   })
 }
 
