@@ -9,8 +9,8 @@ import server/http { Response, SignedIn }
 import server/request_search
 import server/scenarios {
   Reply, TestClient, anonymous, as_user, becomes_true, checkpoint, count_files_containing, day,
-  main_host, move_clock, power_loss, read_file_bytes, remove_file, set_disk_fault, start, wait,
-  write_file,
+  fill_in_path, main_host, move_clock, power_loss, read_file_bytes, remove_file, served_routes,
+  set_disk_fault, start, wait, write_file,
 }
 import server/verbs { Verbs }
 import ./fake_camera { Patch, Shot, runner }
@@ -207,6 +207,73 @@ test "the last official can be removed while OFFICIAL_NAME names them, and anoth
 
     start(["OFFICIAL_NAME=lee"])
     expect official("lee").post("/keys", new_key).status() == 201
+  })
+}
+
+type Act = log_in | make_key | change_password
+
+// All that an official has ever had to prove who they are. The last password is the current one.
+data Credentials {
+  name: Text,
+  passwords: List<Text> = ["a long password"],
+  clients: List<TestClient> = [],
+}
+
+fn Credentials.act(edit self, act: Act) {
+  password = @passwords[@passwords.size - 1]
+  session = as_user(@name).with_login(log_in(password, @name))
+  @clients.push(session)
+  body = json.object().put("password", password)
+  match act {
+    :log_in => {}
+    :make_key =>
+      @clients.push(holder_of(session.post("/keys", body.put("label", "spare").finish())))
+    :change_password => {
+      new_password = "long password {@passwords.size}"
+      changed = session.post("/password", body.put("new_password", new_password).finish())
+      @clients.push(as_user(@name).with_login(changed))
+      @passwords.push(new_password)
+    }
+  }
+}
+
+// Returns what each route answers, apart from the event stream, which is public and never ends.
+fn statuses(client: TestClient) -> List<Int> {
+  served_routes().filter(((_, pattern)) => pattern != "/events").flat_map(((method, pattern)) => {
+    fill_in_path(pattern, ["1"]).map(path => client.call(method, path, "").status())
+  })
+}
+
+// Returns which of the clients work as a session, and which as a key.
+fn Credentials.rights(self) -> List<(Int, Int)> {
+  @clients.map(client => (client.get("/keys").status(), upload_final(client, 1).status()))
+}
+
+test "whatever they did before, a removed official is a stranger on every route" (
+  acts: [(Bool, Act); 6],
+) with scenarios {
+  set_time_limit(120s)
+  with_server(() => {
+    start(["OFFICIAL_NAME=kim"])
+    expect upload_final(camera(), 1).status() == 201
+    var kim = Credentials { name: "kim" }, judge = Credentials { name: "judge" }
+    for (is_kim, act) in acts {
+      if is_kim { kim.act(act) } else { judge.act(act) }
+    }
+
+    judges_rights = judge.rights()
+    for setting in ["REMOVE_OFFICIAL=kim", "REMOVE_OFFICIAL="] {
+      start([setting])
+      strangers = statuses(anonymous())
+      expect strangers.has(401)
+      for client in kim.clients { expect statuses(client) == strangers }
+      for password in kim.passwords {
+        expect log_in(password, "kim").body == log_in(password, "nobody").body
+      }
+
+      expect judge.rights() == judges_rights
+      power_loss()
+    }
   })
 }
 
