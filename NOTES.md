@@ -25,8 +25,6 @@
 - **What about races that don't finish in lanes?** The spec only speaks of lanes, so a lane has one
   athlete, who is given the first torso in it. The scan should cover just the finish, and no earlier
   lap. A torso in a lane that isn't named is ignored.
-- **Should an official be removable?** None is today. So one who has left can still make a key, and
-  upload a final result for any race that hasn't been run.
 
 ## Rules that must always hold
 1. Nobody is given a time faster than they ran: an official time is the raw thousandths rounded up
@@ -41,6 +39,8 @@
 7. Only the camera station can upload a race.
 8. No time comes from a column that has three quarters or more of its lane rows covered. Those are
    the rows of all the scan's lanes, named or not, and not the rows between them.
+9. A removed official can do nothing that a stranger can't, with any password, session or key of
+   their own.
 
 ## Other rules
 - A dead heat uses up the next place, as in 1, 1, 3. Those who tie or don't finish are listed by lane.
@@ -54,4 +54,6 @@
 - An open page also reads the results every 30 seconds. If that fails, it keeps what it shows.
 - One address may have 1,000 results pages listening for updates.
 - Nobody can sign up. Starting with another `OFFICIAL_NAME` adds another official. A camera's key
-  works until it's revoked, even if its maker changes their password.
+  works until it's revoked or its maker is removed, even if they change their password.
+- `REMOVE_OFFICIAL` ignores case, as a login does. If `OFFICIAL_NAME` has the same name, the removal
+  wins. If the removal can't be saved, the service doesn't start.

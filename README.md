@@ -40,6 +40,15 @@ The reply's `results` has a line for each lane, in finishing order. If an athlet
 
 An upload may be 128 MiB. The largest takes about 2 seconds and 530 MB of memory.
 
+## An official who has left
+    REMOVE_OFFICIAL=kim tmp/main
+
+Before any request is served, that ends kim's sessions and login, and revokes every key that kim
+made. So if the station uses one of those, give it a new one. Other officials, their keys and all
+races are untouched. The removal lasts through later starts, and `OFFICIAL_NAME` can't add that name
+again, but it can add a new one, so the last official may be removed too. If no official has the
+name, the service says so on standard error and starts as usual.
+
 ## A lost scan
 If a race's kept file is deleted or damaged, have the station repeat the upload, with the same file
 and the same names in the same lanes. That puts the file back before it answers 200, and gets an
@@ -123,7 +132,7 @@ that the libraries work as their authors say, and that the store reads back what
   the uploaded file. That includes one that a repeat has put back, which leaves one copy on the disk.
 - The JSON's field names, and how a time is split into hours, minutes and seconds.
 - Which races the page picks, their order, and putting their tables into the page.
-- Who may use each route, and the server's events.
+- Who may use each route, that a removed official is shut out, and the server's events.
 - The page's script. test/board.js runs it against the built server, through failed, late and
   foreign replies, refused and silent streams, and a restart. That test needs Node 20.15 or later on
   the PATH as `nodejs`. It uses a stand-in for the browser, and nothing has run the page in a real

@@ -6,5 +6,7 @@ limits src/main.stet
   may read $BACKUP_SENT
   // `including` lets an operator link a subfolder to another disk, which they name in MORE_DATA.
   may edit ($DATA or data) including $MORE_DATA
+  // Only whoever starts the service may remove an official.
+  only src/main may use src/officials.remove
   // A change that skipped its proof could break a rule that README.md calls proved.
   nobody may use saved_state.Tx.skip_proof

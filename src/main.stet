@@ -37,6 +37,7 @@ fn main() {
   system.private_file_modes()  // so that this machine's other users can't read what it saves
   host = settings.host("HOST") else "127.0.0.1"
   port = settings.port("PORT") else 8080
+  leaver = settings.text("REMOVE_OFFICIAL")
   http_config = http.Config { max_body: 65_536, staff_role: officials.role }
 
   // Evidence is never deleted, so only the disk limits how much of it there is.
@@ -46,6 +47,10 @@ fn main() {
   http_config.validate(host)
   with saved_state.Store = database.open(saved_state.Options { files }) {
     members.add_admin_from_env("OFFICIAL_NAME", "OFFICIAL_PASSWORD", database, officials.role)
+
+    // This comes second, so that an official whom both settings name ends up removed.
+    if leaver is some(name) { officials.remove(name) }
+
     cores.each(config.core_count(port), _ => {
       http.serve(
         host,

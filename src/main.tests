@@ -210,6 +210,22 @@ test "the last official can be removed while OFFICIAL_NAME names them, and anoth
   })
 }
 
+test "whatever fails, no request is served before an official is wholly removed" with scenarios {
+  with_server(() => {
+    (judge, station) = (official(), camera())
+    simulate(() => {
+      start(["REMOVE_OFFICIAL=judge"])
+      expect judge.get("/keys").end is not :status(200)
+      expect upload_final(station, 1).end is not :status(201)
+    })
+
+    power_loss()
+    start(["REMOVE_OFFICIAL="])
+    expect log_in("a long password").status() == 401
+    expect judge.get("/keys").status() == 401 and upload_final(station, 1).status() == 401
+  })
+}
+
 type Act = log_in | make_key | change_password
 
 // All that an official has ever had to prove who they are. The last password is the current one.

@@ -6,6 +6,7 @@ import server/account
 import server/api_keys
 import server/http { Anyone, Created, NoLimit, Request, Response, SignedIn, Staff }
 import server/members
+import server/rules
 import server/verbs { Verbs }
 import ./state { database }
 
@@ -71,5 +72,23 @@ fn revoke_key(caller: Staff<Text>, request: Request, id: Str) -> Response {
   database.write(request, caller, (_, tx) => {
     api_keys.revoke(edit tx, :team(camera_team), id)
     http.empty(204)
+  })
+}
+
+// Removes an official's account, their sessions and the keys that they made, all in one change.
+// server/members remembers the name, so OFFICIAL_NAME can't add it again.
+pub fn remove(name: Str) {
+  official = database.members().by_name(name) else {
+    Log.line("REMOVE_OFFICIAL: there's no such official as {name}")
+    return
+  }
+
+  database.change(rules.no_caller(), (_, tx) => {
+    tx.allow_when_full()
+    for key in api_keys.list(tx.members, :team(camera_team)) {
+      if key.creator == official.id { api_keys.revoke(edit tx, :team(camera_team), key.id) }
+    }
+
+    members.remove_account(edit tx, official.id, members.allowed_by_app(), database)
   })
 }
