@@ -1,30 +1,7 @@
 # Notes
 
 ## Open questions
-- **What happens to a fraction of a thousandth?** A column seldom falls on a whole thousandth. Its
-  time is rounded up to one, because cutting 10.0005 to 10.000 would give an official 10.00, which
-  is rounded down. A time that's exactly on a hundredth stays there: 10.000 is 10.00.
-- **Can a result be corrected?** The spec doesn't say so, and the file is evidence, so a race's
-  first upload is final, even if it names the wrong athlete or is misjudged as below. A protest's
-  ruling is kept elsewhere, and the page goes on showing the first result.
-- **What is a torso?** Here it covers a quarter of a lane's rows, with gaps of up to a 32nd of a lane
-  in all, and stays on the line for a hundredth of a second. A pixel is covered if it differs from
-  the background by 32 or more. That needs trying against a real camera, since these are misjudged
-  with no warning, against rules 1 and 5:
-  - Too early: light on less than three quarters of the line, or an arm that touches the head and
-    makes up the width.
-  - Too late, or as not finishing: a small child, a vest or a hoop on it that's the shade of the
-    track, or a torso that's mostly over the lane's edge. The next lane may then get its time.
-- **What if the scan can't show how a lane finished?** The whole upload is refused, so that the
-  station can send a better one, since a time or "did not finish" could be false. That's when the
-  scan has no rows for a named lane, starts with anything as wide as a torso on the line, even a
-  flash, or ends less than a hundredth of a second into what may be the lane's first torso.
-- **What if the scan misses a torso altogether?** That athlete is listed as not finishing, even if
-  it starts with their legs on the line, or ends with their head there. Refusing those would also
-  refuse a race in which someone fell with just an arm over the line.
-- **What about races that don't finish in lanes?** The spec only speaks of lanes, so a lane has one
-  athlete, who is given the first torso in it. The scan should cover just the finish, and no earlier
-  lap. A torso in a lane that isn't named is ignored.
+None.
 
 ## Rules that must always hold
 1. Nobody is given a time faster than they ran: an official time is the raw thousandths rounded up
@@ -38,11 +15,24 @@
    upload gets 200 or 201, its file can be downloaded, byte for byte.
 7. Only the camera station can upload a race.
 8. No time comes from a column that has three quarters or more of its lane rows covered. Those are
-   the rows of all the scan's lanes, named or not, and not the rows between them.
+   the rows of all the scan's lanes, named or not, and not the rows between them. A stored race
+   isn't judged again, by this rule or any other.
 9. A removed official can do nothing that a stranger can't, with any password, session or key of
    their own.
 
+Rules 1, 3 and 5 hold within the limits of the torso rule, which README.md gives.
+
 ## Other rules
+- A fraction of a thousandth rounds up. A time that's exactly on a hundredth stays there: 10.000 is
+  10.00.
+- A torso covers a quarter of a lane's rows, with gaps of up to a 32nd of a lane in all, and stays
+  on the line for a hundredth of a second. A pixel is covered if it differs from the background by
+  32 or more.
+- An upload is refused if its scan has no rows for a named lane, or cuts off a torso in one. That's
+  when it starts with anything as wide as a torso on the line, even a flash, or ends less than a
+  hundredth of a second into what may be the lane's first torso.
+- A scan that misses a torso altogether gives "did not finish". A torso in a lane that isn't named
+  is ignored.
 - A dead heat uses up the next place, as in 1, 1, 3. Those who tie or don't finish are listed by lane.
 - The race number in the form has to match the one in the scan.
 - A refused upload's file isn't kept. An accepted one is kept for good, with no quota but the disk.

@@ -4,8 +4,7 @@ An HTTP service for a track meet. The camera station uploads each race's line-sc
 lane assignments. The service finds where each torso reaches the line, works out the times and
 places, keeps the file as evidence, and updates the stadium's results page.
 
-[FORMAT.md](FORMAT.md) describes the scan file, and [NOTES.md](NOTES.md) has the rules and the open
-questions.
+[FORMAT.md](FORMAT.md) describes the scan file, and [NOTES.md](NOTES.md) has the rules.
 
 ## Running it
     stet build
@@ -71,6 +70,20 @@ send the race again:
 Light on less of the line can still be mistimed, with no warning. And athletes who really do cover
 three quarters of the lanes' rows are refused too, which is likelier in a scan with few lanes.
 
+## Limits
+- **The camera's first upload is final,** even if it names the wrong athlete or is misjudged.
+  Officials can't correct a result, so a protest's ruling has to be kept elsewhere.
+- **A lane has one athlete,** who is given the first torso in it. So races have to finish in lanes,
+  and a scan should cover just the finish, and no earlier lap.
+- **A torso is whatever covers a quarter of a lane for a hundredth of a second.** That hasn't been
+  tried on a real camera, and it misjudges these with no warning:
+  - Too early: light on less than three quarters of the lanes' rows, or an arm that touches the head
+    and makes up the width.
+  - Too late, or as not finishing: a small child, a vest or a hoop on it that's the shade of the
+    track, or a torso that's mostly over the lane's edge. The next lane may then get its time.
+- **A scan that misses a torso altogether gives "did not finish",** even if it starts with that
+  athlete's legs on the line, or ends with their head there.
+
 ## What's proved
 The proofs follow a race from the parsed form to its JSON and its table on the page. They assume
 that the libraries work as their authors say, and that the store reads back what it saved.
@@ -91,8 +104,8 @@ that the libraries work as their authors say, and that the store reads back what
   column in its lane that shows a torso, as NOTES.md defines one, and it has none only if no column
   does. Judging refuses a race only for a lane that's named twice, missing or cut off, or for bad
   light.
-- No time comes from a column with three quarters of its lane rows covered. A refusal for bad light
-  is for the earliest such column that would have given a named lane its time.
+- Judging takes no time from a column with three quarters of its lane rows covered. A refusal for
+  bad light is for the earliest such column that would have given a named lane its time.
 - No lane gets a time, or "did not finish", if its first torso may be one that the start or the end
   of the scan cuts through.
 
@@ -125,11 +138,12 @@ that the libraries work as their authors say, and that the store reads back what
 
 ## What's only tested
 - That the torso rule ignores heads and arms. That's on drawn athletes, in even and uneven lanes and
-  on plain and patchy tracks, and not on real ones. Light on part of the line or a vest that's the
-  track's shade can still give a wrong time or place, as NOTES.md describes.
+  on plain and patchy tracks, and not on real ones. Limits, above, says what it gets wrong.
 - Splitting the request into a form, that a well-formed one is accepted, and that a repeat gets 200.
+- Each refusal's status, code and message.
 - That results and scans survive crashes, disk faults and a year's wait, and that the download is
-  the uploaded file. That includes one that a repeat has put back, which leaves one copy on the disk.
+  the uploaded file. That includes one that a repeat has put back, and that repeats leave just one
+  copy on the disk.
 - The JSON's field names, and how a time is split into hours, minutes and seconds.
 - Which races the page picks, their order, and putting their tables into the page.
 - Who may use each route, that a removed official is shut out, and the server's events.
