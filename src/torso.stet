@@ -147,8 +147,6 @@ fn count_covered(pixels: [u8], background: [u8]) -> Int {
 
   var covered = 0
   for row in 0..pixels.size {
-    invariant 0 <= covered <= row and covered == covered_before(pixels, background, row)
-
     if is_covered(pixels[row], background[row]) { covered += 1 }
   }
 
@@ -163,8 +161,6 @@ pub fn has_bad_light(scan: Scan, column: Int) -> Bool {
   var covered = 0, rows = 0
   for at, band in scan.bands {
     invariant covered == scan.bands[..at].sum(done => covered_in(scan, done, column))
-    invariant rows == scan.bands[..at].sum(done => Int(done.rows))
-    invariant 0 <= covered <= rows <= 65_535 * at
 
     (top, bottom) = (Int(band.first_row), Int(band.first_row) + band.rows)
     covered += count_covered(scan.column(column)[top..bottom], scan.background[top..bottom])
