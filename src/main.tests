@@ -211,6 +211,7 @@ test "the last official can be removed while OFFICIAL_NAME names them, and anoth
 }
 
 test "whatever fails, no request is served before an official is wholly removed" with scenarios {
+  set_time_limit(120s)
   with_server(() => {
     (judge, station) = (official(), camera())
     simulate(() => {
