@@ -1,5 +1,6 @@
 // Sends the built server the largest race that its limits allow, kills it, and checks that the
-// result and the scan were kept. The environment has the server in PROGRAM and its address in URL.
+// result and the scan were kept, also after a repeat. The environment has the server in PROGRAM and
+// its address in URL.
 import exec
 import json { Json }
 import multipart { Part }
@@ -59,6 +60,10 @@ fn upload(camera: web.Client, file: [u8]) -> Result {
   json.decode<Result>(camera.request("/races", post).body)
 }
 
+fn is_kept(judge: web.Client, file: [u8]) -> Bool {
+  judge.request("/races/1/scan", web.Request { max_body: file.size, timeout: 120s }).body == file
+}
+
 fn main() {
   url = settings.url("URL") else panic("URL isn't set")
   var server = start()
@@ -79,8 +84,9 @@ fn main() {
   _ = exec.stop(server, :kill, 0s)
   server = start()
   if judge.get_json<Result>("/races/1") != result { panic("the result is lost") }
-  download = judge.request("/races/1/scan", web.Request { max_body: file.size, timeout: 120s })
-  if download.body != file { panic("the scan is lost") }
+  if not is_kept(judge, file) { panic("the scan is lost") }
+  if upload(camera, file) != result { panic("a repeat changed the result") }
+  if not is_kept(judge, file) { panic("a repeat lost the scan") }
   if judge.request("/", web.Request {}).body.utf8()?.contains("1:05.53") != true {
     panic("the page doesn't show the race")
   }
