@@ -9,18 +9,25 @@ None.
 2. A later column never gives an earlier time.
 3. Nobody is placed behind someone slower. Equal hundredths go by their thousandths, and equal
    thousandths share the place.
-4. Every lane named in the upload is in the result once, with a time or as not finishing.
-5. An athlete is timed when their torso reaches the line, and not an arm or a head.
-6. A result that was accepted, and the file that it came from, are never changed or lost. When an
-   upload gets 200 or 201, its file can be downloaded, byte for byte.
+4. Every lane that the upload or a ruling named is in the result once: with a time, or as
+   disqualified, not starting, not finishing or unread. No lane is ever removed.
+5. The camera's reading times an athlete when their torso reaches the line, and not an arm or a head.
+6. The camera's reading, its file and every accepted ruling, with who ruled, are never changed or
+   lost, even after a crash or that official's removal. When an upload gets 200 or 201, its file can
+   be downloaded, byte for byte.
 7. Only the camera station can upload a race.
-8. No time comes from a column that has three quarters or more of its lane rows covered. Those are
-   the rows of all the scan's lanes, named or not, and not the rows between them. A stored race
-   isn't judged again, by this rule or any other.
+8. The camera's reading takes no time from a column that has three quarters or more of its lane rows
+   covered. Those are the rows of all the scan's lanes, named or not, and not the rows between them.
+   A stored race isn't judged again, by this rule or any other.
 9. A removed official can do nothing that a stranger can't, with any password, session or key of
    their own.
+10. Only an official's ruling changes a result, and only one that quotes the current revision. A
+    refused ruling changes nothing.
+11. Every time is that of a column of the race's scan. Nobody can type one in.
+12. No ruling leaves a lane unread, since half a result may show a false winner.
 
-Rules 1, 3 and 5 hold within the limits of the torso rule, which README.md gives.
+Rules 1 to 4 hold in every revision. Rules 1, 3 and 5 hold within the limits of the torso rule, which
+README.md gives. Where an official chose the column, rules 1 and 3 go by that column.
 
 ## Other rules
 - A fraction of a thousandth rounds up. A time that's exactly on a hundredth stays there: 10.000 is
@@ -28,17 +35,25 @@ Rules 1, 3 and 5 hold within the limits of the torso rule, which README.md gives
 - A torso covers a quarter of a lane's rows, with gaps of up to a 32nd of a lane in all, and stays
   on the line for a hundredth of a second. A pixel is covered if it differs from the background by
   32 or more.
-- An upload is refused if its scan has no rows for a named lane, or cuts off a torso in one. That's
-  when it starts with anything as wide as a torso on the line, even a flash, or ends less than a
-  hundredth of a second into what may be the lane's first torso.
+- Unless it's to be read by hand, an upload is refused if its scan has no rows for a named lane, or
+  cuts off a torso in one. That's when it starts with anything as wide as a torso on the line, even
+  a flash, or ends less than a hundredth of a second into what may be the lane's first torso.
 - A scan that misses a torso altogether gives "did not finish". A torso in a lane that isn't named
   is ignored.
-- A dead heat uses up the next place, as in 1, 1, 3. Those who tie or don't finish are listed by lane.
+- A dead heat uses up the next place, as in 1, 1, 3. Those who tie are listed by lane, and so are
+  all who have no time, whatever their status.
 - The race number in the form has to match the one in the scan.
 - A refused upload's file isn't kept. An accepted one is kept for good, with no quota but the disk.
 - If a kept scan is damaged or lost on the disk, its download gets 503, or is cut short if the
   damage is far into the file.
 - A form with an unknown field is refused. An athlete's name may be up to 400 bytes.
+- A ruling's names lose the spaces around them, as an upload's do. Its reason is kept as it was sent.
+- A null in a ruling gets 400, since it could mean either "leave this" or "clear this".
+- A ruling that leaves the result as it was still counts, and is a new revision.
+- A disqualified athlete's column isn't remembered for them. To reinstate them, give it again.
+- A ruling with several faults gets the first of: 404, 400 for its JSON, 503 for a lost scan, 409,
+  400 for an incomplete new lane, `bad_column` and `unread_lanes`.
+- A picture whose `from` is negative gets 400, since no such column could be at its left.
 - The page shows ten races at a time, latest first. It marks a dead heat with "=", and shows the
   thousandths where official times are equal.
 - An open page also reads the results every 30 seconds. If that fails, it keeps what it shows.
