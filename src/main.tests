@@ -112,18 +112,19 @@ fn upload_final(client: TestClient, race: u16) -> Reply {
   upload(client, "{race}", finalists, final(race).file())
 }
 
+const final_lines: List<Text> = [
+  `{"place":1,"lane":2,"athlete":"Bo Ek","status":"finished","time":"9.79","raw_time":"9.784","dead_heat":true,"column":168}`,
+  `{"place":1,"lane":4,"athlete":"Di Núñez","status":"finished","time":"9.79","raw_time":"9.784","dead_heat":true,"column":167}`,
+  `{"place":3,"lane":1,"athlete":"Ann Lee","status":"finished","time":"9.79","raw_time":"9.790","dead_heat":false,"column":179}`,
+  `{"place":null,"lane":3,"athlete":"Cy Orr","status":"did_not_finish","time":null,"raw_time":null,"dead_heat":false,"column":null}`,
+]
+
 test "an upload is judged, and anyone can read its result" with scenarios {
   with_server(() => {
     reply = upload_final(camera(), 7)
     expect reply.status() == 201 and reply.int_at("race") == 7
     expect reply.int_at("results.size") == 4
-    expected = [
-      `{"place":1,"lane":2,"athlete":"Bo Ek","status":"finished","time":"9.79","raw_time":"9.784","dead_heat":true,"column":168}`,
-      `{"place":1,"lane":4,"athlete":"Di Núñez","status":"finished","time":"9.79","raw_time":"9.784","dead_heat":true,"column":167}`,
-      `{"place":3,"lane":1,"athlete":"Ann Lee","status":"finished","time":"9.79","raw_time":"9.790","dead_heat":false,"column":179}`,
-      `{"place":null,"lane":3,"athlete":"Cy Orr","status":"did_not_finish","time":null,"raw_time":null,"dead_heat":false,"column":null}`,
-    ]
-    for index, line in expected { expect reply.json_at("results.{index}") == line }
+    for index, line in final_lines { expect reply.json_at("results.{index}") == line }
     expect anonymous().get("/races/7").body == reply.body
   })
 }
@@ -657,6 +658,32 @@ test "a repeat isn't judged again, so it puts back a scan that today's rules ref
     again = upload_shot(station, dimmed, ["1:Ann"])
     expect again.status() == 200 and again.body == first.body
     expect judge.get("/races/1/scan").bytes() == dimmed.file()
+  })
+}
+
+// The build before rulings wrote this folder. Race 1 is the clean race, and race 2 is the final.
+const old_data = embed "../test/before_rulings/"
+
+fn with_old_data(scene: fn()) {
+  scenarios.run(main, autostart: false, settings: judge_settings, () => {
+    for (name, contents) in old_data { write_file("data/{name}", contents) }
+    start(["OFFICIAL_NAME=kim"])  // A scene can't check a password that a real server hashed.
+    scene()
+  })
+}
+
+test "races that were stored before there were rulings read as they did" with scenarios {
+  with_old_data(() => {
+    clean = anonymous().get("/races/1")
+    expect clean.text_at("resolved_at") == "2027-01-07T13:36:05.884Z"
+    for at, time in clean_times { expect clean.text_at("results.{at}.raw_time") == time }
+    stored = anonymous().get("/races/2")
+    for at, line in final_lines { expect stored.json_at("results.{at}") == line }
+
+    kim = official("kim")
+    expect kim.get("/races/1/scan").bytes() == clean_race(1).file()
+    again = upload_final(holder_of(kim.post("/keys", new_key)), 2)
+    expect again.status() == 200 and again.body == stored.body
   })
 }
 
