@@ -5,7 +5,7 @@ import server/page
 import server/store
 import server/updates
 import server/verbs { Verbs }
-import ./results { LaneView, RaceView }
+import ./results { LaneView, RaceView, Status }
 import ./scans { RaceNumber }
 import ./state { database, State }
 
@@ -76,6 +76,17 @@ spec fn place_cell(line: LaneView) -> [u8] {
   if line.dead_heat { "=" + signed_decimal(place) } else { signed_decimal(place) }
 }
 
+spec fn time_cell(line: LaneView) -> [u8] {
+  if line.time is some(time) { return time.bytes }
+  match line.status {
+    :finished => []
+    :disqualified => "DQ".bytes
+    :did_not_start => "DNS".bytes
+    :did_not_finish => "DNF".bytes
+    :unread => "Photo".bytes
+  }
+}
+
 spec fn detail_cell(line: LaneView, all: [LaneView]) -> [u8] {
   raw = line.raw_time else return []
   if all.count(other => other.time == line.time) > 1 { "(" + raw.bytes + ")" } else { [] }
@@ -88,7 +99,7 @@ spec fn row_markup(line: LaneView, all: [LaneView]) -> [u8] {
     + cell(place_cell(line))
     + cell(signed_decimal(line.lane))
     + cell(line.athlete.bytes)
-    + cell((line.time else "DNF").bytes)
+    + cell(time_cell(line))
     + cell(detail_cell(line, all))
     + "</tr>"
 }
@@ -120,10 +131,19 @@ fn lane_row(lane: LaneView, all: [LaneView]) -> Html {
   claim result.text().bytes == row_markup(lane, all)
 
   place = lane.place.map(number => if lane.dead_heat { "={number}" } else { "{number}" }) else ""
-  time = lane.time else "DNF"
+  time = lane.time else mark_for(lane.status)
 
   // Where official times are equal, the thousandths explain the order.
   is_close = all.count(other => other.time == lane.time) > 1
   detail = if is_close and lane.raw_time is some(raw) { "({raw})" } else { "" }
   "<tr><td>{place}</td><td>{lane.lane}</td><td>{lane.athlete}</td><td>{time}</td><td>{detail}</td></tr>"
+}
+
+// What stands in place of a time.
+table mark_for(status: Status) -> Str {
+  :finished       => ""
+  :disqualified   => "DQ"
+  :did_not_start  => "DNS"
+  :did_not_finish => "DNF"
+  :unread         => "Photo"
 }

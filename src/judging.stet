@@ -13,18 +13,19 @@ pub type Refusal = repeated(Lane) | not_in_scan(Lane) | cut_off(Lane) | bad_ligh
 // change that.
 pub spec fn is_true_to(scan: Scan, run: Run) -> Bool {
   any band in scan.bands {
-    band.lane == run.entry.lane and match run.crossing {
-      some(Crossing { column, time }) => time == scan.timebase.time_of(column)
+    band.lane == run.entry.lane and match run.outcome {
+      :finished(Crossing { column, time }) => time == scan.timebase.time_of(column)
         and torso.shows_torso(scan, band, column)
         and torso.is_clear_before(scan, band, column)
-      none => torso.is_clear_before(scan, band, scan.columns)
+      :did_not_finish => torso.is_clear_before(scan, band, scan.columns)
+      :disqualified | :did_not_start | :unread => false
     }
   }
 }
 
 // Whether the athlete's time comes from a column that may only show a flash or a change of light.
 pub spec fn is_timed_by_light(scan: Scan, run: Run) -> Bool {
-  run.crossing is some(crossing) and torso.is_mostly_covered(scan, crossing.column)
+  run.crossing() is some(crossing) and torso.is_mostly_covered(scan, crossing.column)
 }
 
 // Whether the scan has no rows for this lane, or cuts off what may be a torso in it.
@@ -43,9 +44,9 @@ fn run_of(scan: Scan, entry: Entry) -> Run fails Refusal {
     else fail Refusal.not_in_scan(entry.lane)
   match torso.find(scan, band) {
     :crossed(column) => {
-      Run { entry, crossing: Crossing { column, time: scan.timebase.time_of(column) } }
+      Run { entry, outcome: :finished(Crossing { column, time: scan.timebase.time_of(column) }) }
     }
-    :nobody => Run { entry, crossing: none }
+    :nobody => Run { entry, outcome: :did_not_finish }
     :cut_off => fail Refusal.cut_off(entry.lane)
   }
 }
@@ -53,7 +54,7 @@ fn run_of(scan: Scan, entry: Entry) -> Run fails Refusal {
 // Whether this column would give a named lane its time, and is mostly covered.
 spec fn is_doubtful(scan: Scan, entries: [Entry], column: Int) -> Bool {
   torso.is_mostly_covered(scan, column) and any entry in entries {
-    run_of(scan, entry) returns run and run.crossing?.column == column
+    run_of(scan, entry) returns run and run.crossing()?.column == column
   }
 }
 
@@ -101,7 +102,7 @@ pub fn resolve(scan: Scan, entries: [Entry]) -> List<Standing> fails Refusal {
     runs.push(run_of(scan, entry))
   }
 
-  columns = runs.filter_map(run => run.crossing?.column)
+  columns = runs.filter_map(run => run.crossing()?.column)
   if columns.filter(column => torso.has_bad_light(scan, column)).min() is some(earliest) {
     fail Refusal.bad_light(earliest)
   }

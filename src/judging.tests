@@ -14,7 +14,7 @@ test "a lane that's named twice, isn't in the scan or is cut off refuses the rac
 
 test "someone in a lane that isn't named takes nobody's place" {
   [standing] = judge(Shot { patches: runner(1, 200) + runner(2, 100) }, [1]) else panic("one lane")
-  expect standing.place == 1 and standing.run.crossing == Crossing { column: 200, time: 9_600 }
+  expect standing.place == 1 and standing.run.crossing() == Crossing { column: 200, time: 9_600 }
 }
 
 // The range is small, so that ties are common.
@@ -33,7 +33,7 @@ test "the result is the race that was drawn" (drawn: [NearColumn?; 4]) {
   for Standing { run, place } in standings {
     time = times[run.entry.lane - 1]
     expect run.entry.athlete == "Runner {run.entry.lane}"
-    expect run.crossing?.column == drawn[run.entry.lane - 1] and run.crossing?.time == time
+    expect run.crossing()?.column == drawn[run.entry.lane - 1] and run.crossing()?.time == time
     expect place
       == time.map(own => 1 + times.count(other => other is some(theirs) and theirs < own))
   }
@@ -47,7 +47,7 @@ test "uneven lanes on an uneven track are each judged by their own rows" (seed: 
   for drawn in finish.lanes {
     Standing { run, place } = standings.first_where(line => line.run.entry.lane == drawn.lane)
       else panic("a lane is missing")
-    expect run.crossing?.column == drawn.column and run.crossing?.time == drawn.time
+    expect run.crossing()?.column == drawn.column and run.crossing()?.time == drawn.time
     expect place == finish.place_of(drawn)
   }
 }
@@ -66,7 +66,7 @@ test "a scan with any part of a torso gives its true column, or is refused" (see
     after = first + finish.torso_columns()
     entry = Entry { lane: drawn.lane, athlete: "Ann" }
     if start < first and after <= end and not starts_in_flash {
-      expect run_of(scan, entry).crossing?.column == first - start
+      expect run_of(scan, entry).crossing()?.column == first - start
     } else if start < after and first < end {
       expect run_of(scan, entry) fails :cut_off(_)
     }
@@ -81,12 +81,12 @@ test "in any light, a race is judged unless a named lane's column hides the trac
   scan = scans.decode(recording.file())
   named = scan.bands[each(0..scan.bands.size)..]
   entries = named.map(band => Entry { lane: band.lane, athlete: "Ann" })
-  columns = entries.filter_map(entry => run_of(scan, entry).crossing?.column)
+  columns = entries.filter_map(entry => run_of(scan, entry).crossing()?.column)
   if columns.sorted().first_where(column => fake_finish.hides_track(recording, column))
       is some(earliest) {
     expect resolve(scan, entries) fails :bad_light(named_column) and named_column == earliest
   } else {
-    expect resolve(scan, entries).filter_map(line => line.run.crossing?.column).sorted()
+    expect resolve(scan, entries).filter_map(line => line.run.crossing()?.column).sorted()
       == columns.sorted()
   }
 }

@@ -595,7 +595,8 @@ test "whatever has happened to the disk, an upload's success means that its scan
 // Stores what a build that didn't look for bad light made of a change of light at column 50.
 fn misjudge(station: SignedIn<Text>, form: multipart.Form) -> Response {
   crossing = Crossing { column: 50, time: 9_725 }
-  standings = ranking.rank([Run { entry: Entry { lane: 1, athlete: "Ann" }, crossing }])
+  standings =
+    ranking.rank([Run { entry: Entry { lane: 1, athlete: "Ann" }, outcome: :finished(crossing) }])
   folder = database.upload_folder()
   attachments.create_many(
     station,

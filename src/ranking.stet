@@ -1,6 +1,7 @@
 // Puts a race's athletes in order, and gives them their places.
 must not panic
 
+import server/store
 import ./timing { Column, Thousandths }
 
 pub type Lane = Int where 1 <= it <= 255
@@ -13,15 +14,33 @@ pub data Entry { lane: Lane, athlete: Athlete }
 // Where in the scan a torso reached the line, and the raw time of that column.
 pub data Crossing { column: Column, time: Thousandths }
 
-// An athlete with no crossing did not finish.
-pub data Run { entry: Entry, crossing: Crossing? }
+// A lane is `unread` until an official has read it from the picture.
+pub type Outcome = finished(Crossing) | disqualified | did_not_start | did_not_finish | unread
+
+pub data Run { entry: Entry, outcome: Outcome }
+
+pub fn Run.crossing(self) -> Crossing? {
+  if @outcome is :finished(crossing) { crossing } else { none }
+}
+
+// A run as it was stored before there were rulings. An athlete with no crossing did not finish.
+data RunV1 { entry: Entry, crossing: Crossing? }
+pub RunV1 is store.Row
+
+pub Run is store.Row {
+  version = 2
+  fn upgrade(take old: RunV1) -> Run {
+    outcome: Outcome = if old.crossing is some(at) { :finished(at) } else { :did_not_finish }
+    Run { entry: old.entry, outcome }
+  }
+}
 
 // A line of the result. Only a finisher has a place.
 pub data Standing { run: Run, place: Int? }
 
 // The order as the rules give it: by official time, then by thousandths, and finishers first.
 pub spec fn beats(a: Run, b: Run) -> Bool {
-  match (a.crossing, b.crossing) {
+  match (a.crossing(), b.crossing()) {
     (some(x), some(y)) => {
       (x_official, y_official) = ((x.time + 9) / 10, (y.time + 9) / 10)
       x_official < y_official or (x_official == y_official and x.time < y.time)
@@ -37,14 +56,14 @@ pub spec fn is_ranked(standings: [Standing]) -> Bool {
   every at, standing in standings {
     (every earlier in 0..at { not beats(standing.run, standings[earlier].run) })
       and match standing.place {
-        some(place) => standing.run.crossing is not none
+        some(place) => standing.run.crossing() is not none
           and place == 1 + runs.count(other => beats(other, standing.run))
-        none => standing.run.crossing is none
+        none => standing.run.crossing() is none
       }
   }
 }
 
-// Whether those who tie, or didn't finish, are listed by lane.
+// Whether those who tie, or have no time, are listed by lane.
 pub spec fn lists_ties_by_lane(standings: [Standing]) -> Bool {
   every at, standing in standings {
     every earlier in standings[..at] {
@@ -62,7 +81,7 @@ pub spec fn has_each_lane_once(standings: [Standing]) -> Bool {
 pub spec fn times_follow_columns(standings: [Standing]) -> Bool {
   every a in standings {
     every b in standings {
-      if (a.run.crossing, b.run.crossing) is (some(x), some(y)) and x.column <= y.column {
+      if (a.run.crossing(), b.run.crossing()) is (some(x), some(y)) and x.column <= y.column {
         x.time <= y.time
       }
     }
@@ -79,18 +98,18 @@ pub spec fn is_result(standings: [Standing]) -> Bool {
 }
 
 // Rounding up keeps times in order, so the thousandths alone decide.
-fn Run.sort_time(self) -> Int { @crossing?.time else Int.max_value() }
+fn Run.sort_time(self) -> Int { @crossing()?.time else Int.max_value() }
 
 fn place_of(run: Run, runs: [Run]) -> Int? {
-  claim (result is none) == (run.crossing is none)
+  claim (result is none) == (run.crossing() is none)
   claim if result is some(place) { place == 1 + runs.count(other => beats(other, run)) }
 
-  if run.crossing is none { return none }
+  if run.crossing() is none { return none }
   1 + runs.count(other => other.sort_time() < run.sort_time())
 }
 
 // Returns the runs in finishing order. A dead heat shares its place, and uses up the next one, as
-// in 1, 2, 2, 4. Those who tie, or didn't finish, are listed by lane.
+// in 1, 2, 2, 4. Those who tie, or have no time, are listed by lane.
 pub fn rank(runs: [Run]) -> List<Standing> {
   claim is_permutation(result.map(standing => standing.run), runs)
   claim is_ranked(result)
@@ -106,7 +125,7 @@ pub proof fn places_follow_times(standings: [Standing]) {
   claim if is_ranked(standings) {
     every a in standings {
       every b in standings {
-        if (a.run.crossing, b.run.crossing, a.place, b.place)
+        if (a.run.crossing(), b.run.crossing(), a.place, b.place)
             is (some(x), some(y), some(p), some(q)) {
           (x.time < y.time) == (p < q) and (x.time == y.time) == (p == q)
         }

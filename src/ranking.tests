@@ -2,8 +2,9 @@
 fn places(times: [Thousandths?]) -> List<(Int, Int?)> {
   var runs = List<Run>()
   for index, time in times {
-    crossing = time.map(raw => Crossing { column: 0, time: raw })
-    runs.push(Run { entry: Entry { lane: index + 1, athlete: "Ann" }, crossing })
+    outcome =
+      time.map(raw => Outcome.finished(Crossing { column: 0, time: raw })) else :did_not_finish
+    runs.push(Run { entry: Entry { lane: index + 1, athlete: "Ann" }, outcome })
   }
 
   runs.reverse()  // The upload's order mustn't matter.
@@ -23,4 +24,15 @@ test "those who didn't finish come last, with no place" {
   expect places([none, 12_000, none]) == [(2, 1), (1, none), (3, none)]
   expect places([none]) == [(1, none)]
   expect places([]) == []
+}
+
+test "those with no time are listed by lane, whatever their status" {
+  won = Outcome.finished(Crossing { column: 0, time: 9_580 })
+  outcomes: List<Outcome> = [:unread, :did_not_finish, won, :disqualified, :did_not_start]
+  runs = List.filled_by(5, at => {
+    Run { entry: Entry { lane: at + 1, athlete: "Ann" }, outcome: outcomes[at] }
+  })
+
+  expect rank(runs.reversed()).map(standing => (standing.run.entry.lane, standing.place))
+    == [(3, 1), (1, none), (2, none), (4, none), (5, none)]
 }

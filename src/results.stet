@@ -4,14 +4,22 @@ import json { Json }
 import server/http { Anyone }
 import server/saved_state
 import server/verbs { Verbs }
-import ./ranking { Standing }
+import ./ranking { Outcome, Standing }
 import ./scans { RaceNumber }
 import ./state { database, Race, State }
 import ./timing
 
 pub fn add_routes(edit router: http.Router<Text>) { router.read("GET /races/:number", show) }
 
-pub type Status = finished | did_not_finish
+pub type Status = finished | disqualified | did_not_start | did_not_finish | unread
+
+table status_of(outcome: Outcome) -> Status {
+  :finished(_)    => :finished
+  :disqualified   => :disqualified
+  :did_not_start  => :did_not_start
+  :did_not_finish => :did_not_finish
+  :unread         => :unread
+}
 
 // `column` is where to look in the scan, if there's a protest.
 pub data LaneView {
@@ -36,13 +44,17 @@ pub spec fn is_line_of(line: LaneView, standing: Standing, all: [Standing]) -> B
   line.place == standing.place
     and line.lane == standing.run.entry.lane
     and line.athlete == standing.run.entry.athlete
-    and line.column == standing.run.crossing?.column
-    and match (standing.run.crossing, line.time, line.raw_time) {
+    and line.column == standing.run.crossing()?.column
+    and match (standing.run.crossing(), line.time, line.raw_time) {
       (some(crossing), some(time), some(raw_time)) => line.status is :finished
         and timing.reads_as_official(time, crossing.time)
         and timing.reads_as_raw(raw_time, crossing.time)
-        and line.dead_heat == (all.count(other => other.run.crossing?.time == crossing.time) > 1)
-      (none, none, none) => line.status is :did_not_finish and not line.dead_heat
+        and line.dead_heat == (all.count(other => other.run.crossing()?.time == crossing.time) > 1)
+      (none, none, none) => not line.dead_heat
+        and (standing.run.outcome, line.status) is (:disqualified, :disqualified)
+          | (:did_not_start, :did_not_start)
+          | (:did_not_finish, :did_not_finish)
+          | (:unread, :unread)
       else => false
     }
 }
@@ -79,11 +91,11 @@ fn lane_view(standing: Standing, all: [Standing]) -> LaneView {
     place,
     lane: run.entry.lane,
     athlete: run.entry.athlete,
-    status: if run.crossing is none { :did_not_finish } else { :finished },
-    time: run.crossing.map(crossing => timing.official_text(crossing.time)),
-    raw_time: run.crossing.map(crossing => timing.raw_text(crossing.time)),
+    status: status_of(run.outcome),
+    time: run.crossing().map(crossing => timing.official_text(crossing.time)),
+    raw_time: run.crossing().map(crossing => timing.raw_text(crossing.time)),
     dead_heat: place is not none and all.count(other => other.place == place) > 1,
-    column: run.crossing?.column,
+    column: run.crossing()?.column,
   }
 }
 

@@ -2,7 +2,7 @@
 import ./ranking { Entry, Run }
 
 fn race(arrival: Int) -> Race {
-  run = Run { entry: Entry { lane: 1, athlete: "Ann" }, crossing: none }
+  run = Run { entry: Entry { lane: 1, athlete: "Ann" }, outcome: :did_not_finish }
   Race(arrival, Moment.epoch(), attachments.fake_file(), [Standing { run, place: none }])
 }
 
