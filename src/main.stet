@@ -13,6 +13,7 @@ import server/saved_state
 import ./board
 import ./evidence
 import ./officials
+import ./pictures
 import ./results
 import ./state { database }
 import ./uploads
@@ -24,6 +25,7 @@ fn add_routes(edit router: http.Router<Text>) {
   board.add_routes(edit router)
   evidence.add_routes(edit router)
   officials.add_routes(edit router)
+  pictures.add_routes(edit router)
   results.add_routes(edit router)
   uploads.add_routes(edit router)
   router.health("/healthz", () => true)

@@ -15,6 +15,7 @@ import server/scenarios {
 import server/verbs { Verbs }
 import ./fake_camera { Patch, Shot, runner }
 import ./fake_finish { Drawn, Finish }
+import ./fake_viewer
 import ./ranking { Crossing, Entry, Run }
 import ./results { LaneView, RaceView }
 import ./timing
@@ -884,6 +885,84 @@ test "a thousand pages at one address are all told of a race" with scenarios {
     for screen in screens { expect screen.next(1s).contains("changed") }
     expect upload_final(station, 1).status() == 201
     for screen in screens { expect screen.next(1s).contains("changed") }
+  })
+}
+
+fn picture(client: TestClient, query: Str, race: Int = 1) -> Reply {
+  client.get("/races/{race}/picture?{query}")
+}
+
+test "a picture has the columns that were asked for, as far as the scan goes" with scenarios {
+  with_server(() => {
+    judge = official()
+    _ = upload_shot(camera(), clean_race(1))
+    reply = picture(judge, "from=100&to=199")
+    expect reply.status() == 200 and reply.header("content-type") == "image/png"
+    rows = fake_viewer.rows_of(reply.bytes())
+    expect rows.size == 976 and rows[0].size == 100
+    expect rows[61][9] == 150 and rows[61][10] == 40
+
+    for (query, width) in [
+      ("from=590&to=700", 10),
+      ("from=599&to={Int.max_value()}", 1),
+      ("from=0&to=0", 1),
+    ] {
+      expect fake_viewer.rows_of(picture(judge, query).bytes())[0].size == width
+    }
+
+    for query in [
+      "from=600&to=700", "from=5&to=4", "", "from=1", "to=1", "from=&to=1", "from=a&to=1",
+      "from=-1&to=5", "from=-9&to=-5",
+    ] {
+      expect picture(judge, query).status() == 400
+    }
+
+    for query in ["from=0&to=9", ""] { expect picture(judge, query, race: 2).status() == 404 }
+  })
+}
+
+test "a picture's pixels are the scan's" (seed: u64, start: u8, extra: u8) with scenarios {
+  recording = fake_finish.of_seed(seed).recording
+  (columns, height) = (Int(recording.columns), recording.background.size)
+  from = start % columns
+  with_server(() => {
+    lane = "{recording.strips[0].lane}:Ann"
+    expect upload(camera(), "{recording.race}", [lane], recording.file()).status() == 201
+    reply = picture(official(), "from={from}&to={from + extra}", recording.race)
+    expect fake_viewer.rows_of(reply.bytes()) == List.filled_by(height, y => {
+      List.filled_by(
+        min(extra + 1, columns - from),
+        x => recording.picture[(from + x) * height + y],
+      )
+    })
+  })
+}
+
+test "a picture gets 503 while its scan is lost or damaged" with scenarios {
+  with_server(() => {
+    (judge, station) = (official(), camera())
+    _ = upload_final(station, 1)
+    first = picture(judge, "from=0&to=9").bytes()
+    damage_scan(1, each(Damage.deleted, :flipped(3_000), :cut_short(0)))
+    expect picture(judge, "from=0&to=9").status() == 503
+    expect upload_final(station, 1).status() == 200
+    expect picture(judge, "from=0&to=9").bytes() == first
+  })
+}
+
+test "a picture doesn't fail while repeats replace its scan" with scenarios {
+  with_server(() => {
+    (judge, station) = (official(), camera())
+    _ = upload_final(station, 1)
+    simulate(only: [], () => {
+      _ = tasks.map_index(4, i => {
+        if i < 2 {
+          expect upload_final(station, 1).status() == 200
+        } else {
+          for _ in 0..3 { expect picture(judge, "from=0&to=0").status() == 200 }
+        }
+      })
+    })
   })
 }
 

@@ -11,7 +11,7 @@ import ./verdicts { Verdict }
 
 // The form is held twice while it's parsed, and the decoded picture once.
 const max_upload_bytes = 128 << 20
-const max_upload_memory = 3 * max_upload_bytes + scans.max_pixels
+pub const max_upload_memory = 3 * max_upload_bytes + scans.max_pixels
 
 pub fn add_routes(edit router: http.Router<Text>) {
   options = http.Options {
