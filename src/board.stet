@@ -60,14 +60,12 @@ fn show(_: Anyone, request: Request, position: Position) -> Response {
 
 fn latest(state: State, cursor: Str) -> store.Page<RaceView> {
   claim every view in result.items {
-    RaceNumber.of(view.race) is some(number)
-      and state.races.row(number) is some(race)
-      and results.is_view_of(view, number, race)
+    RaceNumber.of(view.race) is some(number) and results.is_view_of(view, number, state)
   }
 
   latest_first = state.races.all_by(it => it.arrival).reversed()
-  found = latest_first.page(cursor, races_per_page, (number, race) => (number, race))
-  views = found.items.map(((number, race)) => results.view_of(number, race))
+  found = latest_first.page(cursor, races_per_page, (number, _) => number)
+  views = found.items.map(number => results.view_of(number, state))
   store.Page { items: views, next: found.next }
 }
 

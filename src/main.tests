@@ -124,7 +124,7 @@ test "an upload is judged, and anyone can read its result" with scenarios {
   with_server(() => {
     reply = upload_final(camera(), 7)
     expect reply.status() == 201 and reply.int_at("race") == 7
-    expect reply.int_at("results.size") == 4
+    expect reply.int_at("revision") == 0 and reply.int_at("results.size") == 4
     for index, line in final_lines { expect reply.json_at("results.{index}") == line }
     expect anonymous().get("/races/7").body == reply.body
   })
@@ -678,6 +678,7 @@ test "races that were stored before there were rulings read as they did" with sc
   with_old_data(() => {
     clean = anonymous().get("/races/1")
     expect clean.text_at("resolved_at") == "2027-01-07T13:36:05.884Z"
+    expect clean.int_at("revision") == 0
     for at, time in clean_times { expect clean.text_at("results.{at}.raw_time") == time }
     stored = anonymous().get("/races/2")
     for at, line in final_lines { expect stored.json_at("results.{at}") == line }

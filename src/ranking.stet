@@ -97,6 +97,10 @@ pub spec fn is_result(standings: [Standing]) -> Bool {
     and times_follow_columns(standings)
 }
 
+pub spec fn is_all_read(standings: [Standing]) -> Bool {
+  every standing in standings { standing.run.outcome is not :unread }
+}
+
 // Rounding up keeps times in order, so the thousandths alone decide.
 fn Run.sort_time(self) -> Int { @crossing()?.time else Int.max_value() }
 

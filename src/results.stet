@@ -6,7 +6,7 @@ import server/saved_state
 import server/verbs { Verbs }
 import ./ranking { Outcome, Standing }
 import ./scans { RaceNumber }
-import ./state { database, Race, State }
+import ./state { database, State }
 import ./timing
 
 pub fn add_routes(edit router: http.Router<Text>) { router.read("GET /races/:number", show) }
@@ -35,7 +35,14 @@ pub data LaneView {
 
 pub LaneView is Json { writes_null = true }
 
-pub data RaceView { race: Int, resolved_at: Moment, scan_sha256: Text, results: List<LaneView> }
+pub data RaceView {
+  race: Int,
+  revision: Int,
+  resolved_at: Moment,
+  scan_sha256: Text,
+  results: List<LaneView>,
+}
+
 pub RaceView is Json
 
 // Whether the line says what was stored. A dead heat is told by its thousandths, as in the rules,
@@ -59,27 +66,48 @@ pub spec fn is_line_of(line: LaneView, standing: Standing, all: [Standing]) -> B
     }
 }
 
-pub spec fn is_view_of(view: RaceView, number: RaceNumber, race: Race) -> Bool {
-  view.race == number
+pub spec fn are_lines_of(lines: [LaneView], standings: [Standing]) -> Bool {
+  lines.size == standings.size
+    and every at, line in lines { is_line_of(line, standings[at], standings) }
+}
+
+// Whether the view is of a stored race, with its last ruling's lines, or else the upload's.
+pub spec fn is_view_of(view: RaceView, number: RaceNumber, state: State) -> Bool {
+  state.races.row(number) is some(race)
+    and view.race == number
+    and view.revision == state.rulings.count_under(number)
     and view.resolved_at == race.resolved_at
     and view.scan_sha256 == race.scan.sha256
-    and view.results.size == race.standings.size
-    and every at, line in view.results { is_line_of(line, race.standings[at], race.standings) }
+    and if view.revision == 0 {
+      are_lines_of(view.results, race.standings)
+    } else {
+      state.rulings.row((number, view.revision)) is some(ruling)
+        and are_lines_of(view.results, ruling.standings)
+    }
 }
 
 pub proof fn json_says_the_same(view: RaceView) {
   claim json.try_decode<RaceView>(json.encode(view)) == view
 }
 
-pub fn view_of(number: RaceNumber, race: Race) -> RaceView {
-  claim is_view_of(result, number, race)
+pub fn view_of(number: RaceNumber, state: State) -> RaceView {
+  require state.races.has(number)
+  claim is_view_of(result, number, state)
 
+  race = state.races.get(number) else panic("the race isn't stored")
   RaceView {
     race: number,
+    revision: state.revision_of(number),
     resolved_at: race.resolved_at,
     scan_sha256: race.scan.sha256,
-    results: race.standings.map(standing => lane_view(standing, race.standings)),
+    results: lines_of(state.current_standings(number)),
   }
+}
+
+pub fn lines_of(standings: [Standing]) -> List<LaneView> {
+  claim if ranking.is_ranked(standings) { are_lines_of(result, standings) }
+
+  standings.map(standing => lane_view(standing, standings))
 }
 
 fn lane_view(standing: Standing, all: [Standing]) -> LaneView {
@@ -102,10 +130,12 @@ fn lane_view(standing: Standing, all: [Standing]) -> LaneView {
 fn show(_: Anyone, number: RaceNumber) -> RaceView {
   claim any saved_state.Database<State>.state(_) returned stored {
     match stored.races.row(number) {
-      some(race) => succeeds and is_view_of(result, number, race)
+      some(_) => succeeds and is_view_of(result, number, stored)
       none => fails error.Error { status: 404, .. }
     }
   }
 
-  view_of(number, error.found(database.state().races.get(number)))
+  state = database.state()
+  _ = error.found(state.races.get(number))
+  view_of(number, state)
 }

@@ -2,9 +2,11 @@
 import server/attachments
 import server/saved_state { Tx }
 import server/store
+import ./officials
 import ./ranking { Standing }
 import ./scans { RaceNumber }
 
+// A race as it was uploaded, which is its revision 0.
 pub type Race {
   // How many races were resolved before this one. Unlike a clock, it can't go back.
   pub readonly arrival: Int,
@@ -37,6 +39,32 @@ fn is_same_race(a: Race, b: Race) -> Bool {
     and standings == b.standings
 }
 
+pub type Reason = Text
+  where not it.is_blank() and it.size <= 1_000, "has to be a reason of up to 1,000 bytes"
+
+// An official's ruling, with the whole result as it left it.
+pub type Ruling {
+  pub readonly at: Moment,
+  pub readonly official: Text,  // This is their name, since their account may be removed.
+  pub readonly reason: Reason,
+  pub readonly standings: List<Standing>,
+}
+  // allow(slow-guard): Only the store reads a ruling, and one has at most 255 lanes.
+  claim ranking.is_result(@standings) and ranking.is_all_read(@standings)
+
+pub Ruling is store.Row
+
+pub fn Ruling.new(
+  at: Moment,
+  take official: Text,
+  take reason: Reason,
+  take standings: List<Standing>,
+) -> Ruling {
+  proved require ranking.is_result(standings) and ranking.is_all_read(standings)
+
+  Ruling { at, official, reason, standings }
+}
+
 pub data RaceIndexes { arrival: store.Index<Int> }
 
 pub RaceIndexes is store.Indexes<RaceNumber, Race> {
@@ -45,6 +73,21 @@ pub RaceIndexes is store.Indexes<RaceNumber, Race> {
 
 pub type State {
   pub races: store.Table<RaceNumber, Race, store.InMemory, RaceIndexes> = store.Table(),
+
+  // The key is the race and the revision that the ruling made, which counts from 1.
+  pub rulings: store.Table<(RaceNumber, Int), Ruling> = store.Table(),
+}
+
+pub fn State.revision_of(self, number: RaceNumber) -> Int { @rulings.count_under(number) }
+
+// Returns the lines of a stored race's latest revision.
+pub fn State.current_standings(self, number: RaceNumber) -> List<Standing> {
+  revision = @revision_of(number)
+  if revision == 0 {
+    return (@races.get(number) else panic("the race isn't stored")).standings
+  }
+
+  (@rulings.get((number, revision)) else panic("a race's rulings have a gap")).standings
 }
 
 pub State is store.Tables
@@ -56,7 +99,7 @@ pub State is saved_state.Stored {
   keeps_files = true
 
   fn rules(before: State, after: State, edit tx: Tx) {
-    State { races } = after  // A new table won't compile until it's listed here.
+    State { races, rulings } = after  // A new table won't compile until it's listed here.
 
     is_final = races.all_changes(before.races, (_, old_race, new_race) => {
       first = old_race else return true
@@ -69,5 +112,21 @@ pub State is saved_state.Stored {
     // Only the camera station has keys, and the id of a caller who uses one starts like this.
     by_camera = races.all_changes(before.races, (_, _, _) => tx.caller_id.starts_with("key:"))
     tx.guard_rule("only the camera station uploads a race", by_camera)
+
+    is_on_record = rulings.all_old_rows(before.rulings, _ => false)
+    kept_on_record = tx.keeps_rule("a ruling is never changed or removed", is_on_record)
+    proved require kept_on_record
+
+    is_next = rulings.all_changes(before.rulings, ((number, revision), _, _) => {
+      before.races.has(number) and revision == before.revision_of(number) + 1
+    })
+
+    tx.guard_rule("a ruling is the next revision of a stored race", is_next)
+
+    by_official = rulings.all_changes(before.rulings, (_, _, _) => {
+      tx.role >= officials.role and not tx.caller_id.starts_with("key:")
+    })
+
+    tx.guard_rule("only an official makes a ruling", by_official)
   }
 }

@@ -42,7 +42,7 @@ fn upload(camera: SignedIn<Text>, request: Request, form: multipart.Form) -> Res
   )
 }
 
-// A station that got no reply sends the same race again, so that gets the first result. Its file
+// A station that got no reply sends the same race again, so that gets the current result. Its file
 // always replaces the kept one, which may have been lost or damaged. The store then frees that one.
 fn record(edit state: State, verdict: Verdict, scan: attachments.File, now: Moment) -> Response {
   claim if not (old state).races.has(verdict.race) { succeeds and result.status == 201 }
@@ -50,10 +50,11 @@ fn record(edit state: State, verdict: Verdict, scan: attachments.File, now: Mome
     state.races.row(verdict.race) is some(kept)
       and kept.standings == verdict.standings
       and identical(kept.scan, scan)
-      and result == http.json_of(result.status, results.view_of(verdict.race, kept))
+      and result == http.json_of(result.status, results.view_of(verdict.race, state))
   }
 
   claim state.races.differs_only_at((old state).races, verdict.race)
+  claim identical(state.rulings, (old state).rulings)
 
   number = verdict.race
   if state.races.get(number) is some(first) {
@@ -66,10 +67,10 @@ fn record(edit state: State, verdict: Verdict, scan: attachments.File, now: Mome
 
     restored = Race(first.arrival, first.resolved_at, scan, first.standings)
     state.races.put(number, restored)
-    return http.json_of(200, results.view_of(number, restored))
+    return http.json_of(200, results.view_of(number, state))
   }
 
   race = Race(arrival: state.races.size(), resolved_at: now, scan, standings: verdict.standings)
   state.races.insert(number, race)
-  http.json_of(201, results.view_of(number, race))
+  http.json_of(201, results.view_of(number, state))
 }
