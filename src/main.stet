@@ -15,11 +15,15 @@ import ./evidence
 import ./officials
 import ./pictures
 import ./results
+import ./rulings
 import ./state { database }
 import ./uploads
 
 // A race can only come from an upload, whose lines are proved to be what its form and scan say.
 claim never uses state.Race.new except [uploads.record]
+
+// Nor can any other code than an official's route make a ruling.
+claim never uses state.Ruling.new except [rulings.record]
 
 fn add_routes(edit router: http.Router<Text>) {
   board.add_routes(edit router)
@@ -27,6 +31,7 @@ fn add_routes(edit router: http.Router<Text>) {
   officials.add_routes(edit router)
   pictures.add_routes(edit router)
   results.add_routes(edit router)
+  rulings.add_routes(edit router)
   uploads.add_routes(edit router)
   router.health("/healthz", () => true)
 }

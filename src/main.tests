@@ -967,6 +967,173 @@ test "a picture doesn't fail while repeats replace its scan" with scenarios {
   })
 }
 
+// `items` is the JSON of the ruling's lanes, without its brackets.
+fn rule(client: TestClient, revision: Int, items: Str, race: Int = 1) -> Reply {
+  body = "\{\"revision\":{revision},\"reason\":\"Protest upheld\",\"lanes\":[{items}]\}"
+  client.post("/races/{race}/rulings", body)
+}
+
+// Writes each line of a result as its place, lane and times, or else as its lane and status.
+fn sheet(reply: Reply) -> List<Text> {
+  json.decode<RaceView>(reply.body).results.map(line => {
+    match (line.place, line.time, line.raw_time, line.column, line.status) {
+      (some(place), some(time), some(raw), some(_), :finished) =>
+        "{if line.dead_heat { "=" } else { "" }}{place} lane {line.lane} {time} {raw}"
+      (none, none, none, none, status) if not line.dead_heat => "lane {line.lane} {status.name}"
+      else => panic("a line is only partly a finisher's")
+    }
+  })
+}
+
+const protest = `{"lane": 1, "status": "disqualified"}, {"lane": 3, "column": 120}`
+
+const after_protest: List<Text> = [
+  "=1 lane 2 9.76 9.760",
+  "=1 lane 3 9.76 9.760",
+  "3 lane 4 9.77 9.770",
+  "4 lane 5 9.78 9.775",
+  "5 lane 6 9.78 9.780",
+  "6 lane 7 9.79 9.785",
+  "7 lane 8 9.79 9.790",
+  "lane 1 disqualified",
+]
+
+fn is_conflict(reply: Reply, code: Str) -> Bool {
+  reply.status() == 409 and reply.text_at("error") == code
+}
+
+test "a ruling gives a new revision, and the next has to quote it" with scenarios {
+  with_server(() => {
+    start(["OFFICIAL_NAME=kim"])
+    (judge, kim, station) = (official(), official("kim"), camera())
+    (first, other) = (upload_shot(station, clean_race(1)), upload_shot(station, clean_race(2)))
+    wait(1m)
+    ruled = rule(kim, 0, protest)
+    expect ruled.status() == 201 and ruled.int_at("revision") == 1
+    expect sheet(ruled) == after_protest
+    expect ruled.text_at("resolved_at") == first.text_at("resolved_at")
+    expect anonymous().get("/races/1").body == ruled.body
+    expect anonymous().get("/races/2").body == other.body
+
+    for revision in [0, 2, -1] {
+      expect is_conflict(rule(kim, revision, protest), "stale_revision")
+    }
+
+    again = rule(judge, 1, `{"lane": 1, "column": 101}`)
+    expect again.status() == 201 and again.int_at("revision") == 2
+    expect sheet(again)[..4] == [
+      "1 lane 1 9.76 9.751",
+      "=2 lane 2 9.76 9.760",
+      "=2 lane 3 9.76 9.760",
+      "4 lane 4 9.77 9.770",
+    ]
+  })
+}
+
+test "a ruling adds and renames lanes, and a repeat is still compared with the upload"
+    with scenarios {
+  with_server(() => {
+    (judge, station, clean) = (official(), camera(), clean_race(1))
+    _ = upload_shot(station, clean, all_eight[1..])
+    items = `{"lane": 1, "athlete": "Ann Lee", "column": 110}, {"lane": 2, "athlete": "Bo Eklund"},`
+      + `{"lane": 8, "status": "did_not_start"}`
+    ruled = rule(judge, 0, items)
+    expect sheet(ruled)[..2] == ["1 lane 1 9.76 9.755", "2 lane 2 9.76 9.760"]
+    expect ruled.text_at("results.0.athlete") == "Ann Lee"
+    expect ruled.text_at("results.1.athlete") == "Bo Eklund"
+    expect sheet(ruled)[7] == "lane 8 did_not_start"
+    expect rows_on(anonymous().get("/"))[7] == ["", "8", "Runner 8", "DNS", ""]
+
+    damage_scan(1, :deleted)
+    expect picture(judge, "from=0&to=9").status() == 503
+    expect rule(judge, 1, `{"lane": 8, "column": 180}`).status() == 503
+    corrected = ["1:Ann Lee", "2:Bo Eklund"] + all_eight[2..]
+    expect is_conflict(upload_shot(station, clean, corrected), "already_resolved")
+    again = upload_shot(station, clean, all_eight[1..])
+    expect again.status() == 200 and again.body == ruled.body
+    expect judge.get("/races/1/scan").bytes() == clean.file()
+    expect picture(judge, "from=0&to=9").status() == 200
+  })
+}
+
+test "a ruling with no column doesn't need the scan" with scenarios {
+  with_server(() => {
+    _ = upload_shot(camera(), clean_race(1))
+    damage_scan(1, :deleted)
+    expect sheet(rule(official(), 0, `{"lane": 1, "status": "disqualified"}`))[7]
+      == "lane 1 disqualified"
+  })
+}
+
+test "a refused ruling changes nothing" with scenarios {
+  with_server(() => {
+    judge = official()
+    first = upload_shot(camera(), clean_race(1))
+    for column in [600, -1, 1 << 32, Int.max_value()] {
+      items = `{"lane": 1, "status": "disqualified"}, ` + "\{\"lane\": 2, \"column\": {column}\}"
+      expect is_refused(rule(judge, 0, items), "bad_column")
+    }
+
+    bad_items: List<Text> = [
+      "",
+      `{"lane": 1}`,
+      `{"lane": 1, "time": "9.58"}`,
+      `{"lane": 1, "column": 110, "time": "9.58"}`,
+      `{"lane": 1, "status": "finished"}`,
+      `{"lane": 1, "status": "unread"}`,
+      `{"lane": 1, "column": 110, "status": "disqualified"}`,
+      `{"lane": 1, "column": 110.5}`,
+      `{"lane": 1, "column": "110"}`,
+      `{"lane": 1, "athlete": "Ann", "column": null}`,
+      `{"lane": 1, "athlete": " "}`,
+      "\{\"lane\": 1, \"athlete\": \"{"é".repeat(200)}a\"\}",
+      `{"lane": 1, "athlete": "Ann"}, {"lane": 1, "column": 110}`,
+      `{"lane": 9, "column": 110}`,
+      `{"lane": 9, "athlete": "Ann"}`,
+      `{"lane": 0, "athlete": "Ann", "column": 110}`,
+      `{"lane": 256, "athlete": "Ann", "column": 110}`,
+      `{"column": 110}`,
+    ]
+    for items in bad_items { expect rule(judge, 0, items).status() == 400 }
+
+    bad_starts: List<Text> = [
+      `"reason": "Why"`,
+      `"revision": 0`,
+      `"revision": 0, "reason": " \n"`,
+      "\"revision\": 0, \"reason\": \"{"é".repeat(500)}a\"",
+      `"revision": 0, "reason": "Why", "official": "kim"`,
+    ]
+    for fields in bad_starts {
+      expect judge.post("/races/1/rulings", "\{{fields}, \"lanes\": [{protest}]\}").status() == 400
+    }
+
+    for items in [protest, ""] { expect rule(judge, 0, items, race: 2).status() == 404 }
+    expect anonymous().get("/races/1").body == first.body
+  })
+}
+
+test "a ruling may have the longest reason, and the longest name in every lane" with scenarios {
+  with_server(() => {
+    _ = upload_final(camera(), 1)
+    name = " {`\u0061`.repeat(400)} "
+    items = List.filled_by(255, at => "\{\"lane\":{at + 1},\"athlete\":\"{name}\",\"column\":7\}")
+    body = "\{\"revision\":0,\"reason\":\"{"é".repeat(500)}\",\"lanes\":[{items.join(",")}]\}"
+    reply = official().post("/races/1/rulings", body)
+    expect reply.status() == 201 and reply.int_at("results.size") == 255
+    expect reply.text_at("results.254.athlete") == "a".repeat(400)
+  })
+}
+
+test "a race that was stored before there were rulings can be ruled on" with scenarios {
+  with_old_data(() => {
+    ruled = rule(official("kim"), 0, protest)
+    expect ruled.int_at("revision") == 1 and sheet(ruled) == after_protest
+    power_loss()
+    start([])
+    expect anonymous().get("/races/1").body == ruled.body
+  })
+}
+
 const example_scan: [u8] = embed "../examples/race-1.scan"
 
 test "the README's example is the race that these tests upload" {

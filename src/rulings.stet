@@ -1,0 +1,76 @@
+// Lets an official rule on a race. The upload's reading and the earlier rulings stay on record.
+import error
+import json { Json }
+import server/http { Request, Response, Staff }
+import server/verbs { Verbs }
+import ./amending { Items, Refusal, Timeline }
+import ./evidence
+import ./results
+import ./scans { RaceNumber }
+import ./state { database, Reason, Ruling, State }
+
+// This fits the longest names in all 255 lanes, even if the JSON escapes each of their bytes.
+const max_ruling_bytes = 1 << 20
+
+pub fn add_routes(edit router: http.Router<Text>) {
+  options = http.Options { ..evidence.examining, max_body: max_ruling_bytes }
+  router.with(options, group => group.write("POST /races/:number/rulings", rule))
+}
+
+// `revision` is the one that the official was looking at.
+data NewRuling is Json { revision: Int, reason: Reason, lanes: Items }
+
+fn rule(
+  caller: Staff<Text>,
+  request: Request,
+  number: RaceNumber,
+  body: http.Later<NewRuling>,
+) -> Response {
+  _ = error.found(database.state().races.get(number))
+  new = body.read()
+
+  // A race's scan never changes, so it can be read before the change. Only a column needs it.
+  timeline = if amending.needs_timeline(new.lanes) {
+    evidence.examine(request, number, scan => Timeline {
+      timebase: scan.timebase,
+      columns: scan.columns,
+    })
+  } else {
+    none
+  }
+
+  database.write(request, caller, (state, tx) => {
+    official = tx.members.get(tx.user_id) else fail error.forbidden()
+    record(edit state, number, new, timeline, official.name, tx.now)
+  })
+}
+
+fn record(
+  edit state: State,
+  number: RaceNumber,
+  new: NewRuling,
+  timeline: Timeline?,
+  official: Str,
+  now: Moment,
+) -> Response {
+  revision = state.revision_of(number)
+  if new.revision != revision {
+    fail error.conflict("race {number} is at revision {revision}", code: "stale_revision")
+  }
+
+  standings = amending.apply(state.current_standings(number), new.lanes, timeline) catch refusal {
+    fail error_for(refusal)
+  }
+
+  state.rulings.insert((number, revision + 1), Ruling(now, official, new.reason, standings))
+  http.json_of(201, results.view_of(number, state))
+}
+
+fn error_for(refusal: Refusal) -> error.Error {
+  match refusal {
+    :incomplete(lane) =>
+      error.bad_request("lane {lane} is new, so it needs an athlete and an outcome")
+    :bad_column(column) => error.new(422, "the scan has no column {column}", code: "bad_column")
+    :unread(lane) => error.new(422, "lane {lane} would still be unread", code: "unread_lanes")
+  }
+}
