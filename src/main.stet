@@ -12,6 +12,7 @@ import server/members
 import server/saved_state
 import ./board
 import ./evidence
+import ./history
 import ./officials
 import ./pictures
 import ./results
@@ -28,6 +29,7 @@ claim never uses state.Ruling.new except [rulings.record]
 fn add_routes(edit router: http.Router<Text>) {
   board.add_routes(edit router)
   evidence.add_routes(edit router)
+  history.add_routes(edit router)
   officials.add_routes(edit router)
   pictures.add_routes(edit router)
   results.add_routes(edit router)

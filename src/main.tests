@@ -16,6 +16,7 @@ import server/verbs { Verbs }
 import ./fake_camera { Patch, Shot, runner }
 import ./fake_finish { Drawn, Finish }
 import ./fake_viewer
+import ./history { History }
 import ./ranking { Crossing, Entry, Run }
 import ./results { LaneView, RaceView }
 import ./timing
@@ -1126,11 +1127,108 @@ test "a ruling may have the longest reason, and the longest name in every lane" 
 
 test "a race that was stored before there were rulings can be ruled on" with scenarios {
   with_old_data(() => {
-    ruled = rule(official("kim"), 0, protest)
+    kim = official("kim")
+    expect history_of(kim).map(it => it.results) == [lines_in(anonymous().get("/races/1"))]
+    ruled = rule(kim, 0, protest)
     expect ruled.int_at("revision") == 1 and sheet(ruled) == after_protest
     power_loss()
     start([])
     expect anonymous().get("/races/1").body == ruled.body
+  })
+}
+
+fn history_of(client: TestClient, race: Int = 1) -> List<history.Revision> {
+  json.decode<History>(client.get("/races/{race}/history").body).revisions
+}
+
+fn lines_in(reply: Reply) -> List<LaneView> { json.decode<RaceView>(reply.body).results }
+
+test "the history has every revision, and keeps the name of an official who's removed"
+    with scenarios {
+  with_server(() => {
+    start(["OFFICIAL_NAME=kim"])
+    (judge, station) = (official(), camera())
+    first = upload_shot(station, clean_race(1))
+    _ = upload_final(station, 2)
+    wait(1m)
+    by_kim = rule(official("kim"), 0, protest)
+    wait(1m)
+    expect rule(judge, 0, protest, race: 2).status() == 201
+    by_judge = rule(judge, 1, `{"lane": 1, "column": 101}`)
+
+    revisions = history_of(judge)
+    expect revisions.map(it => it.results) == [first, by_kim, by_judge].map(lines_in)
+    expect revisions.map(it => (it.revision, it.official else "-", it.reason else "-"))
+      == [(0, "-", "-"), (1, "kim", "Protest upheld"), (2, "judge", "Protest upheld")]
+    for at in 1..3 { expect 1m <= revisions[at].at - revisions[at - 1].at < 2m }
+    reply = judge.get("/races/1/history")
+    expect reply.text_at("revisions.0.at") == first.text_at("resolved_at")
+    expect reply.json_at("revisions.0.official") == "null"
+    expect reply.json_at("revisions.0.reason") == "null"
+    expect judge.get("/races/3/history").status() == 404
+
+    power_loss()
+    start(["REMOVE_OFFICIAL=kim"])
+    expect log_in("a long password", "kim").status() == 401
+    expect anonymous().get("/races/1").body == by_judge.body
+    expect judge.get("/races/1/history").body == reply.body
+  })
+}
+
+test "neither a stranger nor the camera can see a picture, rule or read the history"
+    with scenarios {
+  with_server(() => {
+    station = camera()
+    first = upload_shot(station, clean_race(1))
+    for client in [anonymous(), station] {
+      for race in [1, 2] {
+        expect picture(client, "from=0&to=9", race).status() == 401
+        expect rule(client, 0, protest, race).status() == 401
+        expect client.get("/races/{race}/history").status() == 401
+      }
+    }
+
+    expect anonymous().get("/races/1").body == first.body
+  })
+}
+
+test "of two officials who rule on one revision at once, just one succeeds" with scenarios {
+  with_server(() => {
+    start(["OFFICIAL_NAME=kim"])
+    names: List<Text> = ["judge", "kim"]
+    (judges, station) = (names.map(name => official(name)), camera())
+    _ = upload_final(station, 1)
+
+    // A repeat replaces the scan meanwhile.
+    replies = simulate(only: [], () => tasks.map_index(3, i => {
+      if i == 2 { return upload_final(station, 1) }
+      rule(judges[i], 0, "\{\"lane\": 3, \"column\": {i}\}")
+    }))
+
+    expect replies.map(reply => reply.status()).sorted() == [200, 201, 409]
+    winner = if replies[0].status() == 201 { 0 } else { 1 }
+    expect anonymous().get("/races/1").body == replies[winner].body
+    expect history_of(judges[0]).map(it => it.official) == [none, names[winner]]
+  })
+}
+
+test "whatever fails, an accepted ruling is kept, and none is saved twice" with scenarios {
+  set_time_limit(120s)
+  with_server(() => {
+    judge = official()
+    first = upload_final(camera(), 1)
+    reply = simulate(() => rule(judge, 0, protest))
+    wait(10s)
+    power_loss()
+    start([])
+
+    // An official who got no reply sends the ruling again.
+    stored = anonymous().get("/races/1")
+    if reply.end is :status(201) { expect stored.body == reply.body }
+    expect rule(judge, 0, protest).status() == if stored.body == first.body { 201 } else { 409 }
+    latest = anonymous().get("/races/1")
+    expect sheet(latest)[0] == "1 lane 3 9.76 9.760" and sheet(latest)[3] == "lane 1 disqualified"
+    expect history_of(judge).map(it => it.results) == [first, latest].map(lines_in)
   })
 }
 

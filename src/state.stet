@@ -80,6 +80,11 @@ pub type State {
 
 pub fn State.revision_of(self, number: RaceNumber) -> Int { @rulings.count_under(number) }
 
+// Returns the ruling that made a revision, which has to be from 1 to the race's latest.
+pub fn State.ruling(self, number: RaceNumber, revision: Int) -> Ruling {
+  @rulings.get((number, revision)) else panic("a race's rulings have a gap")
+}
+
 // Returns the lines of a stored race's latest revision.
 pub fn State.current_standings(self, number: RaceNumber) -> List<Standing> {
   revision = @revision_of(number)
@@ -87,7 +92,7 @@ pub fn State.current_standings(self, number: RaceNumber) -> List<Standing> {
     return (@races.get(number) else panic("the race isn't stored")).standings
   }
 
-  (@rulings.get((number, revision)) else panic("a race's rulings have a gap")).standings
+  @ruling(number, revision).standings
 }
 
 pub State is store.Tables

@@ -1,0 +1,55 @@
+// Shows the officials every revision of a race, with who made it and why.
+import error
+import json { Json }
+import server/http { Request, Staff }
+import server/verbs { Verbs }
+import ./results { LaneView }
+import ./scans { RaceNumber }
+import ./state { database, State }
+
+pub fn add_routes(edit router: http.Router<Text>) {
+  router.read("GET /races/:number/history", show)
+}
+
+// Revision 0 is the upload's, so it has no official or reason.
+pub data Revision {
+  revision: Int,
+  at: Moment,
+  official: Text?,
+  reason: Text?,
+  results: List<LaneView>,
+}
+
+pub Revision is Json { writes_null = true }
+
+pub data History is Json { revisions: List<Revision> }
+
+fn show(_: Staff<Text>, request: Request, number: RaceNumber) -> History {
+  database.read(request, state => history_of(number, state))
+}
+
+fn history_of(number: RaceNumber, state: State) -> History {
+  race = error.found(state.races.get(number))
+  var revisions: List<Revision> = [
+    Revision {
+      revision: 0,
+      at: race.resolved_at,
+      official: none,
+      reason: none,
+      results: results.lines_of(race.standings),
+    },
+  ]
+
+  for revision in 1..=state.revision_of(number) {
+    ruling = state.ruling(number, revision)
+    revisions.push(Revision {
+      revision,
+      at: ruling.at,
+      official: ruling.official,
+      reason: ruling.reason,
+      results: results.lines_of(ruling.standings),
+    })
+  }
+
+  History { revisions }
+}
