@@ -1,4 +1,4 @@
-// Reads the results page again whenever the server says that a race has been resolved.
+// Reads the results page again whenever the server says that a race has been resolved or ruled on.
 const selector = "main#photo-finish-results"; // No other site's page has this.
 let requested = 0;
 let shown = 0;

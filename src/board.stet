@@ -23,14 +23,11 @@ fn watch(_: Anyone, edit out: http.Stream, request: Request) {
   // Streams are counted by address, and everyone on the stadium's network may share one.
   options = updates.Options { max_per_caller: 1_000 }
 
-  // A result is never changed or removed, so their count rises with every change to the page.
-  updates.notify_on_change(
-    request,
-    "",
-    edit out,
-    options,
-    () => some(database.state().races.size()),
-  )
+  // No race or ruling is ever removed, so their count rises with every change to the page.
+  updates.notify_on_change(request, "", edit out, options, () => {
+    state = database.state()
+    some(state.races.size() + state.rulings.size())
+  })
 }
 
 data Position is http.Query { from: Text = "" }
@@ -103,7 +100,8 @@ spec fn row_markup(line: LaneView, all: [LaneView]) -> [u8] {
 }
 
 fn race_table(race: RaceView) -> Html {
-  spec caption = "<caption>Race " + signed_decimal(race.race) + "</caption>"
+  spec note = if race.revision > 0 { "<small> Judges' ruling</small>".bytes } else { [] }
+  spec caption = "<caption>Race " + signed_decimal(race.race) + note + "</caption>"
   spec body = race.results.flat_map(line => row_markup(line, race.results))
   claim result.text().bytes.starts_with("<table>\n" + caption)
   claim result.text().bytes.ends_with("<tbody>" + body + "</tbody>\n</table>")
@@ -116,9 +114,10 @@ fn race_table(race: RaceView) -> Html {
     rows.add(lane_row(lane, lines))
   }
 
+  mark: Html = if race.revision > 0 { "<small> Judges' ruling</small>" } else { "" }
   """
     <table>
-    <caption>Race {race.race}</caption>
+    <caption>Race {race.race}{mark}</caption>
     <thead><tr><th>Place</th><th>Lane</th><th>Athlete</th><th>Time</th><th></th></tr></thead>
     <tbody>{rows}</tbody>
     </table>

@@ -12,6 +12,7 @@
   a, caption, td:first-child { color: #ffd24a; font-weight: 700; }
   table { width: 100%; margin-bottom: 1.5em; border-collapse: collapse; }
   caption { font-size: 1.5em; text-align: left; }
+  caption small { margin-left: 0.5em; color: #f3f5f9; font-size: 0.55em; }
   th, td { padding: 0.25rem 0.4em; text-align: left; }
   tbody tr:nth-child(odd) { background: #18243a; }
   td:nth-child(3) { width: 60%; overflow-wrap: anywhere; }

@@ -1232,6 +1232,32 @@ test "whatever fails, an accepted ruling is kept, and none is saved twice" with 
   })
 }
 
+test "a ruling is marked on the page, keeps its race's position, and reaches open pages"
+    with scenarios {
+  with_server(() => {
+    (judge, station) = (official(), camera())
+    for race in [u16(1), 2] { _ = upload_shot(station, clean_race(race)) }
+    screen = anonymous().stream("/events")
+    expect screen.next(1s).contains("changed")
+    expect not anonymous().get("/").contains("ruling")
+
+    for revision in 0..2 {
+      expect rule(judge, revision, protest).status() == 201
+      expect screen.next(100ms).contains("changed")
+    }
+
+    page = anonymous().get("/")
+    expect captions(page) == ["Race 2", "Race 1"]
+    expect page.body.contains("Race 2</caption>")
+    expect page.body.contains("Race 1<small> Judges' ruling</small></caption>")
+    expect rows_on(page)[8] == ["=1", "2", "Runner 2", "9.76", "(9.760)"]
+    expect rows_on(page)[15] == ["", "1", "Runner 1", "DQ", ""]
+
+    expect rule(judge, 0, protest).status() == 409
+    expect screen.read_for(5s).is_empty()
+  })
+}
+
 const example_scan: [u8] = embed "../examples/race-1.scan"
 
 test "the README's example is the race that these tests upload" {

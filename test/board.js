@@ -14,6 +14,7 @@ const site = process.env.URL;
 const official = { name: "judge", password: "a long password" };
 const sample = fs.readFileSync(path.join(__dirname, "../examples/race-1.scan"));
 let server;
+let officialToken;
 let cameraKey;
 let lastRace = 0;
 
@@ -251,6 +252,17 @@ const tests = {
     assert.deepEqual(screen.races(), [1]);
   },
 
+  async "a ruling is shown as soon as it's made"(screen) {
+    const race = await resolveRace();
+    await openAndSettle(screen);
+    const before = screen.races();
+    const lanes = [{ lane: 1, status: "disqualified" }];
+    const ruling = JSON.stringify({ revision: 0, reason: "False start", lanes });
+    await post(`/races/${race}/rulings`, officialToken, ruling);
+    await until("the ruling is shown", () => /Judges' ruling.*>DQ</s.test(screen.page.html));
+    assert.deepEqual(screen.races(), before);
+  },
+
   async "a late reply doesn't hide a newer race"(screen) {
     await openAndSettle(screen);
     let release;
@@ -344,9 +356,9 @@ async function main() {
   process.on("exit", () => server?.kill("SIGKILL"));
 
   await startServer();
-  const { token } = await post("/login", null, JSON.stringify(official));
+  officialToken = (await post("/login", null, JSON.stringify(official))).token;
   const newKey = JSON.stringify({ label: "camera", password: official.password });
-  cameraKey = (await post("/keys", token, newKey)).key;
+  cameraKey = (await post("/keys", officialToken, newKey)).key;
   for (const [title, test] of Object.entries(tests)) {
     console.log(title);
     const screen = new Screen();
