@@ -68,6 +68,12 @@ spec fn is_fair_refusal(scan: Scan, entries: [Entry], refusal: Refusal) -> Bool 
   }
 }
 
+fn refuse_repeated_lanes(entries: [Entry]) fails Refusal {
+  for entry in entries {
+    if entries.count(other => other.lane == entry.lane) > 1 { fail Refusal.repeated(entry.lane) }
+  }
+}
+
 pub fn resolve(scan: Scan, entries: [Entry]) -> List<Standing> fails Refusal {
   claim if succeeds {
     is_permutation(result.map(standing => standing.run.entry), entries)
@@ -89,10 +95,7 @@ pub fn resolve(scan: Scan, entries: [Entry]) -> List<Standing> fails Refusal {
   claim if succeeds and entries.size > 0 { ranking.is_result(result) }
   claim if fails refusal { is_fair_refusal(scan, entries, refusal) }
 
-  for entry in entries {
-    if entries.count(other => other.lane == entry.lane) > 1 { fail Refusal.repeated(entry.lane) }
-  }
-
+  refuse_repeated_lanes(entries)
   var runs = List<Run>()
   for at, entry in entries {
     invariant runs.map(run => run.entry) == entries[..at]
@@ -112,4 +115,23 @@ pub fn resolve(scan: Scan, entries: [Entry]) -> List<Standing> fails Refusal {
   prove standings.map(standing => standing.run).map(run => run.entry)
     == standings.map(standing => standing.run.entry)
   standings
+}
+
+// Returns the result of a race that the officials will read by hand.
+pub fn leave_unread(entries: [Entry]) -> List<Standing> fails Refusal {
+  claim if succeeds {
+    is_permutation(result.map(standing => standing.run.entry), entries)
+  }
+
+  claim if succeeds {
+    every standing in result { standing.run.outcome is :unread }
+  }
+
+  claim if succeeds and entries.size > 0 { ranking.is_result(result) }
+  claim if fails refusal {
+    refusal is :repeated(lane) and entries.count(entry => entry.lane == lane) > 1
+  }
+
+  refuse_repeated_lanes(entries)
+  ranking.rank(entries.map(entry => Run { entry, outcome: :unread }))
 }

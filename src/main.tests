@@ -104,9 +104,10 @@ fn post_form(client: TestClient, parts: [Part]) -> Reply {
   client.with_header("content-type", form.content_type).call_with_bytes("POST", "/races", form.body)
 }
 
-fn upload(client: TestClient, race: Str, lanes: [Text], file: [u8]) -> Reply {
+fn upload(client: TestClient, race: Str, lanes: [Text], file: [u8], reads: [Str] = []) -> Reply {
   var parts: List<Part> = [:field("race", race), :file("scan", "race.scan", "", file)]
   for lane in lanes { parts.push(:field("lane", lane)) }
+  for method in reads { parts.push(:field("read", method)) }
   post_form(client, parts)
 }
 
@@ -1255,6 +1256,77 @@ test "a ruling is marked on the page, keeps its race's position, and reaches ope
 
     expect rule(judge, 0, protest).status() == 409
     expect screen.read_for(5s).is_empty()
+  })
+}
+
+fn upload_by_hand(client: TestClient, shot: Shot, lanes: [Text] = all_eight) -> Reply {
+  upload(client, "{shot.race}", lanes, shot.file(), ["by_hand"])
+}
+
+test "a race in bad light is stored unread, until a ruling reads all of it" with scenarios {
+  with_server(() => {
+    (judge, station, clean) = (official(), camera(), clean_race(1))
+    flashed = Shot { ..clean, patches: clean.patches + light(110, 10, 255) }
+    expect is_refused(upload_shot(station, flashed), "bad_light")
+    first = upload_by_hand(station, flashed, all_eight.reversed())
+    expect first.status() == 201 and first.int_at("revision") == 0
+    expect sheet(first) == List.filled_by(8, at => "lane {at + 1} unread")
+    expect rows_on(anonymous().get("/")).map(row => copy row[3]) == List.filled(8, "Photo")
+
+    items = List.filled_by(8, at => "\{\"lane\": {at + 1}, \"column\": {110 + 10 * at}\}")
+    renamed = `{"lane": 8, "athlete": "Hal"}`
+    for partial in [items[..7].join(","), items[..7].join(",") + "," + renamed] {
+      expect is_refused(rule(judge, 0, partial), "unread_lanes")
+    }
+
+    ruled = rule(judge, 0, items.join(","))
+    expect is_accepted(ruled, clean_times)
+    expect history_of(judge)[0].results == lines_in(first)
+
+    damage_scan(1, :deleted)
+    again = upload_by_hand(station, flashed)
+    expect again.status() == 200 and again.body == ruled.body
+    expect judge.get("/races/1/scan").bytes() == flashed.file()
+    expect is_refused(upload_shot(station, flashed), "bad_light")
+  })
+}
+
+test "a race that's read by hand may have hip numbers for lanes" with scenarios {
+  with_server(() => {
+    expect upload_by_hand(camera(), clean_race(1), ["11:Ann", "12:Bo", "13:Cy"]).status() == 201
+    items = `{"lane": 11, "column": 599}, {"lane": 12, "column": 0},`
+      + `{"lane": 13, "status": "did_not_finish"}`
+    expect sheet(rule(official(), 0, items))
+      == ["1 lane 12 9.70 9.700", "2 lane 11 10.00 10.000", "lane 13 did_not_finish"]
+  })
+}
+
+test "an upload to be read by hand isn't judged, but its other refusals stay" with scenarios {
+  with_server(() => {
+    (station, file) = (camera(), final(1).file())
+    bad_reads: List<List<Str>> = [[""], ["camera"], ["BY_HAND"], ["by_hand", "by_hand"]]
+    for reads in bad_reads {
+      expect upload(station, "1", finalists, file, reads).status() == 400
+    }
+
+    expect is_refused(upload(station, "1", finalists, file[1..], ["by_hand"]), "bad_scan")
+    expect is_refused(upload(station, "2", finalists, file, ["by_hand"]), "wrong_race")
+    expect is_refused(upload_by_hand(station, final(1), ["1:Ann", "1:Bo"]), "repeated_lane")
+    expect names_field(upload_by_hand(station, final(1), []), "lane")
+
+    late_start = Shot { ..final(1), patches: runner(2, -5) }
+    expect upload_by_hand(station, late_start, finalists).status() == 201
+  })
+}
+
+test "an upload with another `read` than the first isn't a repeat" with scenarios {
+  with_server(() => {
+    station = camera()
+    expect upload_final(station, 1).status() == 201
+    expect is_conflict(upload_by_hand(station, final(1), finalists), "already_resolved")
+    expect upload(station, "1", finalists, final(1).file(), ["camera"]).status() == 400
+    expect upload_by_hand(station, final(2), finalists).status() == 201
+    expect is_conflict(upload_final(station, 2), "already_resolved")
   })
 }
 

@@ -30,20 +30,32 @@ spec fn names_lanes(fields: multipart.Fields, entries: [Entry]) -> Bool {
   opaque
 
   (every (name, text) in fields.all {
-    name == "race" or (name == "lane" and any entry in entries { assigns(text, entry) })
+    name == "race"
+      or name == "read"
+      or (name == "lane" and any entry in entries { assigns(text, entry) })
   })
     and every entry in entries {
       any (name, text) in fields.all { name == "lane" and assigns(text, entry) }
     }
 }
 
+spec fn asks_for_hand(fields: multipart.Fields) -> Bool {
+  opaque
+
+  any (name, text) in fields.all { name == "read" and text == "by_hand" }
+}
+
 // Whether the file is a scan of this race, and each line is what it shows in that lane, in good
-// light.
-spec fn is_shown_by(file: [u8], number: RaceNumber, standings: [Standing]) -> Bool {
+// light. If it's to be read by hand, each line is unread instead.
+spec fn is_shown_by(file: [u8], number: RaceNumber, by_hand: Bool, standings: [Standing]) -> Bool {
   opaque
 
   scans.decode(file) returns scan and scan.race == number and every standing in standings {
-    judging.is_true_to(scan, standing.run) and not judging.is_timed_by_light(scan, standing.run)
+    if by_hand {
+      standing.run.outcome is :unread
+    } else {
+      judging.is_true_to(scan, standing.run) and not judging.is_timed_by_light(scan, standing.run)
+    }
   }
 }
 
@@ -53,19 +65,19 @@ spec fn is_result_of(form: multipart.Form, number: RaceNumber, standings: [Stand
   names_race(form.fields, number)
     and names_lanes(form.fields, standings.map(standing => standing.run.entry))
     and form.files.size == 1
-    and is_shown_by(form.files[0].content, number, standings)
+    and is_shown_by(form.files[0].content, number, asks_for_hand(form.fields), standings)
 }
 
 pub fn of_form(form: multipart.Form) -> Verdict {
   claim if succeeds { is_result_of(form, result.race, result.standings) }
 
   (race, entries) = read_fields(form.fields)
-  standings = judge(race, scan_in(form), entries)
+  standings = judge(race, scan_in(form), entries, is_by_hand(form.fields))
   proof any_order_names_lanes(form.fields, entries, standings.map(standing => standing.run.entry))
   Verdict { race, standings }
 }
 
-// Returns the stored result, if the form has the file and the lanes that it came from. That file
+// Returns the first upload's result, if the form has the same file, lanes and `read`. That file
 // isn't judged again, since the rules may have changed since it was accepted.
 pub fn of_repeat(form: multipart.Form, state: State) -> Verdict? {
   claim if succeeds and result is some(verdict) {
@@ -73,6 +85,7 @@ pub fn of_repeat(form: multipart.Form, state: State) -> Verdict? {
       and verdict.standings == first.standings
       and names_race(form.fields, verdict.race)
       and names_lanes(form.fields, first.standings.map(standing => standing.run.entry))
+      and asks_for_hand(form.fields) == not ranking.is_all_read(first.standings)
       and form.files.size == 1
       and codec.hex(sha256.sha256(form.files[0].content)) == first.scan.sha256
   }
@@ -83,7 +96,8 @@ pub fn of_repeat(form: multipart.Form, state: State) -> Verdict? {
   has_same_lanes = entries.size == stored.size
     and entries.all(entry => stored.has(entry))
     and stored.all(entry => entries.has(entry))
-  if not has_same_lanes { return none }
+  was_by_hand = first.standings.any(standing => standing.run.outcome is :unread)
+  if not has_same_lanes or is_by_hand(form.fields) != was_by_hand { return none }
   if codec.hex(sha256.sha256(scan_in(form))) != first.scan.sha256 { return none }
   Verdict { race, standings: first.standings }
 }
@@ -110,7 +124,9 @@ fn read_fields(fields: multipart.Fields) -> (RaceNumber, List<Entry>) {
 
   // If a misspelled field were skipped, an athlete would be left out of the result.
   for (name, _) in fields.all {
-    if name != "race" and name != "lane" { fail invalid(name, "isn't a text field of this form") }
+    if name != "race" and name != "lane" and name != "read" {
+      fail invalid(name, "isn't a text field of this form")
+    }
   }
 
   number = parse_race(fields.get("race") else "")
@@ -124,6 +140,14 @@ fn read_fields(fields: multipart.Fields) -> (RaceNumber, List<Entry>) {
 
   if entries.is_empty() { fail invalid("lane", "is needed for each athlete") }
   (number, entries)
+}
+
+fn is_by_hand(fields: multipart.Fields) -> Bool {
+  claim if succeeds { result == asks_for_hand(fields) }
+
+  method = fields.get("read") else return false
+  if method != "by_hand" { fail invalid("read", "can only be by_hand") }
+  true
 }
 
 fn parse_race(text: Str) -> RaceNumber? { RaceNumber.of(try text.trim().to_int()) }
@@ -142,15 +166,20 @@ fn parse_entry(text: Str) -> Entry? {
   }
 }
 
-fn judge(number: RaceNumber, file: [u8], entries: [Entry]) -> List<Standing> {
-  claim if succeeds { is_shown_by(file, number, result) }
+fn judge(number: RaceNumber, file: [u8], entries: [Entry], by_hand: Bool) -> List<Standing> {
+  claim if succeeds { is_shown_by(file, number, by_hand, result) }
   claim if succeeds {
     is_permutation(result.map(standing => standing.run.entry), entries)
   }
 
   claim if succeeds and entries.size > 0 { ranking.is_result(result) }
   claim if scans.decode(file) returns scan and scan.race == number {
-    succeeds == (judging.resolve(scan, entries) succeeds)
+    succeeds
+      == if by_hand {
+        judging.leave_unread(entries) succeeds
+      } else {
+        judging.resolve(scan, entries) succeeds
+      }
   }
 
   scan = scans.decode(file) catch flaw { fail error.new(422, "{flaw.reason}", code: "bad_scan") }
@@ -158,7 +187,13 @@ fn judge(number: RaceNumber, file: [u8], entries: [Entry]) -> List<Standing> {
     fail error.new(422, "the scan is of race {scan.race}, not race {number}", code: "wrong_race")
   }
 
-  judging.resolve(scan, entries) catch refusal { fail error_for(refusal) }
+  (if by_hand {
+    judging.leave_unread(entries)
+  } else {
+    judging.resolve(scan, entries)
+  }) catch refusal {
+    fail error_for(refusal)
+  }
 }
 
 fn error_for(refusal: Refusal) -> error.Error {
