@@ -1,6 +1,7 @@
 // Shows the officials every revision of a race, with who made it and why.
 import error
 import json { Json }
+import system
 import server/http { Request, Staff }
 import server/verbs { Verbs }
 import ./results { LaneView }
@@ -8,7 +9,9 @@ import ./scans { RaceNumber }
 import ./state { database, State }
 
 pub fn add_routes(edit router: http.Router<Text>) {
-  router.read("GET /races/:number/history", show)
+  // A race may have any number of rulings, and its history is sent whole.
+  options = http.Options { memory: system.no_limit, cpu: 10s }
+  router.with(options, group => group.read("GET /races/:number/history", show))
 }
 
 // Revision 0 is the upload's, so it has no official or reason.

@@ -1,17 +1,21 @@
 // Sends the built server the largest race that its limits allow, kills it, and checks that the
-// result and the scan were kept, also after a repeat. The environment has the server in PROGRAM and
-// its address in URL.
+// result and the scan were kept, also after a repeat. Then it asks for the largest picture, and
+// makes the largest ruling and a long history. The environment has the server in PROGRAM and its
+// address in URL.
 import exec
 import json { Json }
 import multipart { Part }
 import settings
 import web
 import /src/fake_camera { Patch, Shot }
+import /src/fake_viewer
 
 data Session is Json { token: Text }
 data Key is Json { key: Text }
 data Line is Json { place: Int, lane: Int, raw_time: Text }
 data Result is Json { results: List<Line> }
+data Revision is Json { revision: Int }
+data History is Json { revisions: List<Revision> }
 
 const lanes = 255
 const lane_rows = 16
@@ -64,6 +68,43 @@ fn is_kept(judge: web.Client, file: [u8]) -> Bool {
   judge.request("/races/1/scan", web.Request { max_body: file.size, timeout: 120s }).body == file
 }
 
+// The winner's torso is in the last lane, 265 columns before the end.
+fn check_largest_picture(judge: web.Client) {
+  width = 10_000_000 / (lanes * lane_rows)
+  path: Url = "/races/1/picture?from={columns - width}&to={columns}"
+  rows =
+    fake_viewer.rows_of(judge.request(path, web.Request { max_body: 11 << 20, timeout: 120s }).body)
+  if rows.size != lanes * lane_rows or rows[0].size != width {
+    panic("the picture's size is wrong")
+  }
+
+  if rows[rows.size - 10][width - 266..width - 264] != [150, 40] { panic("the picture is wrong") }
+}
+
+fn rule(judge: web.Client, revision: Int, items: [Text]) -> Result {
+  body =
+    "\{\"revision\":{revision},\"reason\":\"{"r".repeat(1_000)}\",\"lanes\":[{items.join(",")}]\}"
+  post = web.Request { method: "POST", body: :bytes("application/json", body), timeout: 120s }
+  json.decode<Result>(judge.request("/races/1/rulings", post).body)
+}
+
+// The first ruling reverses the order, and the rest only make the history long.
+fn check_largest_rulings(judge: web.Client) {
+  name = `\u0062`.repeat(400)
+  result = rule(judge, 0, List.filled_by(lanes, at => {
+    "\{\"lane\":{at + 1},\"athlete\":\"{name}\",\"column\":{columns - lanes + at}\}"
+  }))
+
+  if result.results.size != lanes { panic("the ruling lost a lane") }
+  for index, line in result.results {
+    if line.place != index + 1 or line.lane != index + 1 { panic("the ruling's order is wrong") }
+  }
+
+  for revision in 1..1_000 { _ = rule(judge, revision, [`{"lane":1,"athlete":"Ann"}`]) }
+  reply = judge.request("/races/1/history", web.Request { max_body: 200 << 20, timeout: 120s })
+  if json.decode<History>(reply.body).revisions.size != 1_001 { panic("a revision is missing") }
+}
+
 fn main() {
   url = settings.url("URL") else panic("URL isn't set")
   var server = start()
@@ -91,5 +132,7 @@ fn main() {
     panic("the page doesn't show the race")
   }
 
+  check_largest_picture(judge)
+  check_largest_rulings(judge)
   if exec.stop(server, :term, 10s) is not :exited(0) { panic("the server didn't stop cleanly") }
 }
