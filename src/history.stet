@@ -31,7 +31,31 @@ fn show(_: Staff<Text>, request: Request, number: RaceNumber) -> History {
   database.read(request, state => history_of(number, state))
 }
 
+// Whether this is what's stored of that revision.
+spec fn is_stored(shown: Revision, revision: Int, number: RaceNumber, state: State) -> Bool {
+  shown.revision == revision
+    and if revision == 0 {
+      state.races.row(number) is some(race)
+        and shown.at == race.resolved_at
+        and shown.official is none
+        and shown.reason is none
+        and results.are_lines_of(shown.results, race.standings)
+    } else {
+      state.rulings.row((number, revision)) is some(ruling)
+        and shown.at == ruling.at
+        and shown.official == ruling.official
+        and shown.reason == ruling.reason
+        and results.are_lines_of(shown.results, ruling.standings)
+    }
+}
+
 fn history_of(number: RaceNumber, state: State) -> History {
+  claim succeeds == state.races.has(number)
+  claim if succeeds {
+    result.revisions.size == 1 + state.rulings.count_under(number)
+      and every at, shown in result.revisions { is_stored(shown, at, number, state) }
+  }
+
   race = error.found(state.races.get(number))
   var revisions: List<Revision> = [
     Revision {

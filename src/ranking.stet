@@ -124,6 +124,28 @@ pub fn rank(runs: [Run]) -> List<Standing> {
     .map(run => Standing { run, place: place_of(run, runs) })
 }
 
+pub spec fn has_distinct_lanes(runs: [Run]) -> Bool {
+  every at, run in runs {
+    every earlier in 0..at { runs[earlier].entry.lane != run.entry.lane }
+  }
+}
+
+pub spec fn has_times_in_order(runs: [Run]) -> Bool {
+  every a in runs {
+    every b in runs {
+      if (a.outcome, b.outcome) is (:finished(x), :finished(y)) and x.column <= y.column {
+        x.time <= y.time
+      }
+    }
+  }
+}
+
+pub proof fn ranks_make_a_result(standings: [Standing], runs: [Run]) {
+  require is_permutation(standings.map(standing => standing.run), runs)
+  claim if has_distinct_lanes(runs) { has_each_lane_once(standings) }
+  claim if has_times_in_order(runs) { times_follow_columns(standings) }
+}
+
 // What an athlete would protest, whatever formula gives the places.
 pub proof fn places_follow_times(standings: [Standing]) {
   claim if is_ranked(standings) {

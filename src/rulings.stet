@@ -53,6 +53,29 @@ fn record(
   official: Str,
   now: Moment,
 ) -> Response {
+  claim identical(state.races, (old state).races)
+  claim if fails { identical(state.rulings, (old state).rulings) }
+  claim if new.revision == (old state).rulings.count_under(number) {
+    if amending.apply((old state).current_standings(number), new.lanes, timeline) succeeds {
+      succeeds
+    }
+  }
+
+  claim if succeeds {
+    new.revision == (old state).rulings.count_under(number)
+      and not (old state).rulings.has((number, new.revision + 1))
+      and state.rulings.differs_only_at((old state).rulings, (number, new.revision + 1))
+      and state.rulings.row((number, new.revision + 1)) is some(ruling)
+      and ruling.at == now
+      and ruling.official == official
+      and ruling.reason == new.reason
+      and amending.is_ruled(ruling.standings, (old state).current_standings(number), new.lanes)
+      and (if timeline is some(known) {
+        every line in ruling.standings { amending.is_on(known, line.run) }
+      })
+      and result == http.json_of(201, results.view_of(number, state))
+  }
+
   revision = state.revision_of(number)
   if new.revision != revision {
     fail error.conflict("race {number} is at revision {revision}", code: "stale_revision")
