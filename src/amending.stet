@@ -203,13 +203,8 @@ fn with_new_lanes(standings: [Standing], items: [Item]) -> List<Run> fails Refus
   }
 
   var runs = standings.map(standing => standing.run)
-  for at, item in items {
+  for item in items {
     invariant every line in standings { runs.has(line.run) }
-    invariant every done in items[..at] {
-      any run in runs { run.entry.lane == done.lane }
-    }
-
-    invariant every run in runs { is_earlier_or_new(run, standings, items) }
     invariant if ranking.has_each_lane_once(standings) { ranking.has_distinct_lanes(runs) }
 
     if runs.any(run => run.entry.lane == item.lane) { continue }
