@@ -2,8 +2,8 @@
 must not panic
 
 import json { Json }
-import ./ranking { Athlete, Crossing, Entry, Lane, Outcome, Run, Standing }
-import ./timing { Column, Timebase }
+import ./ranking { Crossing, Entry, Lane, Outcome, Run, Standing }
+import ./timing { Timebase }
 
 // A name as it's sent. As in an upload, the spaces around it don't count.
 pub type Name = Text
