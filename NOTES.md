@@ -11,7 +11,7 @@ None.
    thousandths share the place.
 4. Every lane that the upload or a ruling named is in the result once: with a time, or as
    disqualified, not starting, not finishing or unread. No lane is ever removed.
-5. The camera's reading times an athlete when their torso reaches the line, and not an arm or a head.
+5. The camera times an athlete when their torso reaches the line, and not an arm or a head.
 6. The camera's reading, its file and every accepted ruling, with who ruled, are never changed or
    lost, even after a crash or that official's removal. When an upload gets 200 or 201, its file can
    be downloaded, byte for byte.
@@ -26,8 +26,8 @@ None.
 11. Every time is that of a column of the race's scan. Nobody can type one in.
 12. No ruling leaves a lane unread, since half a result may show a false winner.
 
-Rules 1 to 4 hold in every revision. Rules 1, 3 and 5 hold within the limits of the torso rule, which
-README.md gives. Where an official chose the column, rules 1 and 3 go by that column.
+Rules 1 to 4 hold in every revision. Rules 1, 3 and 5 hold within the limits of the torso rule,
+which README.md gives. Where an official chose the column, rules 1 and 3 go by that column.
 
 ## Other rules
 - A fraction of a thousandth rounds up. A time that's exactly on a hundredth stays there: 10.000 is

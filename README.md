@@ -2,7 +2,8 @@
 
 An HTTP service for a track meet. The camera station uploads each race's line-scan file with its
 lane assignments. The service finds where each torso reaches the line, works out the times and
-places, keeps the file as evidence, and updates the stadium's results page.
+places, keeps the file as evidence, and updates the stadium's results page. Officials can see the
+picture, and rule on any race.
 
 [FORMAT.md](FORMAT.md) describes the scan file, and [NOTES.md](NOTES.md) has the rules.
 
@@ -22,38 +23,81 @@ Log in, make a key with the `token` that comes back, and upload the sample race 
       -F 'lane=1:Ann Lee' -F 'lane=2:Bo Ek' -F 'lane=3:Cy Orr' -F 'lane=4:Di Núñez'
 
 The reply's `results` has a line for each lane, in finishing order. If an athlete's `status` is
-`did_not_finish`, their place, times and column are null.
+`disqualified`, `did_not_start`, `did_not_finish` or `unread`, their place, times and column are
+null, and the page shows "DQ", "DNS", "DNF" or "Photo".
 
     {"place":1,"lane":2,"athlete":"Bo Ek","status":"finished","time":"9.79","raw_time":"9.784","dead_heat":true,"column":168}
 
 | Route | Who | What it does |
 |-|-|-|
-| `POST /races` | Camera | Resolves a race: 201, or 200 for a repeat. 400 is a bad form, 422 a race that can't be judged, and 409 one that has another result |
-| `GET /races/:number` | Anyone | The result, with the scan's SHA-256 |
+| `POST /races` | Camera | Resolves a race: 201, or 200 for a repeat. 400 is a bad form, 422 a race that can't be judged, and 409 one that came from another upload |
+| `GET /races/:number` | Anyone | The current result, with its `revision` and the scan's SHA-256 |
 | `GET /races/:number/scan` | Official | The file, exactly as it was uploaded |
+| `GET /races/:number/picture?from=100&to=199` | Official | Those columns, as a gray PNG |
+| `POST /races/:number/rulings` | Official | Rules on the race: 201 with the new result |
+| `GET /races/:number/history` | Official | Every revision, oldest first |
 | `GET /` | Anyone | The results page, which updates itself |
-| `GET /events` | Anyone | A server-sent `changed` event at once, and when a race is resolved |
+| `GET /events` | Anyone | A server-sent `changed` event at once, and when a race is resolved or ruled on |
 | `POST /keys`, `GET /keys`, `DELETE /keys/:id` | Official | Makes, lists and revokes the camera's keys |
 | `POST /login`, `POST /logout`, `POST /password` | Official | Sessions. The last takes `password` and `new_password` |
 | `GET /healthz` | Anyone | Whether the server is up |
 
-An upload may be 128 MiB. The largest takes about 2 seconds and 530 MB of memory.
+An upload may be 128 MiB. The largest takes from 1 to 8 seconds, and 530 MB of memory. Each picture,
+and each ruling with a column, decodes the whole scan again. For the largest, that takes under a
+second and about 400 MB.
+
+Back up `DATA` before you upgrade from a build that had no rulings, since that build can't open it
+afterward.
+
+## Rulings
+A **picture** has the columns `from` to `to`, both included and counting from 0, with `from` at the
+left and row 0 on top. It stops at the scan's last column. A range that's missing, backwards, wholly
+outside the scan, or still over ten million pixels gets 400.
+
+A **ruling** quotes the result's `revision`, which is the count of its rulings so far:
+
+    curl 127.0.0.1:8080/races/1/rulings -H "Authorization: Bearer $TOKEN" --json '{"revision": 0,
+      "reason": "Protest upheld", "lanes": [{"lane": 1, "status": "disqualified"}, {"lane": 3, "column": 120}]}'
+
+Each item gives an `athlete`, an outcome or both, and whatever isn't given stays. An outcome is a
+`column`, which gives the athlete that column's time, or a `status`: `disqualified`, `did_not_start`
+or `did_not_finish`. A new lane, from 1 to 255, needs both an athlete and an outcome. Places are
+then worked out again. The page marks the race "Judges' ruling", and it keeps its position and
+`resolved_at`.
+
+| Refusal | When |
+|-|-|
+| 400 | The reason is blank or over 1,000 bytes, there are no items, a lane comes twice, an item breaks the rules above, a field is unknown, or an upload would refuse the name |
+| 409 `stale_revision` | The race is at another revision. Read it again before you rule |
+| 422 `bad_column` | A column is outside the scan |
+| 422 `unread_lanes` | A lane would be left unread |
+| 503 | The ruling has a column, and the scan is lost |
+
+The **history** is `{"revisions": [...]}`. Each has `revision`, `at`, `official`, `reason`, and
+`results` as they then stood. Revision 0 is the upload's, with a null official and reason.
+
+## Reading by hand
+An upload with the field `read=by_hand` is stored without being judged, so it never gets
+`bad_light`, `cut_off` or `missing_lane`. Every lane is `unread` until one ruling gives them all an
+outcome. Use it for a race in bad light, or for one that finishes out of lanes, with hip numbers as
+its lanes.
 
 ## An official who has left
     REMOVE_OFFICIAL=kim tmp/main
 
 Before any request is served, that ends kim's sessions and login, and revokes every key that kim
-made. So if the station uses one of those, give it a new one. Other officials, their keys and all
-races are untouched. The removal lasts through later starts, and `OFFICIAL_NAME` can't add that name
-again, but it can add a new one, so the last official may be removed too. If no official has the
-name, the service says so on standard error and starts as usual.
+made. So if the station uses one of those, give it a new one. Other officials, their keys, all
+races and kim's rulings are untouched. The removal lasts through later starts, and `OFFICIAL_NAME`
+can't add that name again, but it can add a new one, so the last official may be removed too. If no
+official has the name, the service says so on standard error and starts as usual.
 
 ## A lost scan
-If a race's kept file is deleted or damaged, have the station repeat the upload, with the same file
-and the same names in the same lanes. That puts the file back before it answers 200, and gets an
-error if it can't. The result, its `resolved_at` and its position on the page stay as they were.
-A repeat isn't judged again, so that also works for a race that today's rules would refuse. Any
-other upload for that race is refused, and restores nothing.
+If a race's kept file is deleted or damaged, have the station repeat the upload, with the same file,
+the same `read`, and the names and lanes that it first sent, whatever has been ruled since. That
+puts the file back before it answers 200 with the current result, and gets an error if it can't.
+Until then, its picture gets 503. The result, its `resolved_at` and its position on the page stay as
+they were. A repeat isn't judged again, so that also works for a race that today's rules would
+refuse. Any other upload for that race is refused, and restores nothing.
 
 ## Bad light
 A flash or a change of light can look like a torso. So if the column that would give a named lane
@@ -64,19 +108,20 @@ send the race again:
   time and a background that was recorded in the new light.
 - If a flash ended before the first torso arrived, send just the columns after it, with their start
   time.
-- If the light runs into a torso, send another camera's scan. Without one, the race has no result
-  here. Don't leave that lane out to get the rest accepted, since the first result is final.
+- If the light runs into a torso, send another camera's scan, or send this one with `read=by_hand`.
+  Don't leave that lane out to get the rest accepted, since the page may then show a false winner.
 
 Light on less of the line can still be mistimed, with no warning. And athletes who really do cover
 three quarters of the lanes' rows are refused too, which is likelier in a scan with few lanes.
 
 ## Limits
-- **The camera's first upload is final,** even if it names the wrong athlete or is misjudged.
-  Officials can't correct a result, so a protest's ruling has to be kept elsewhere.
-- **A lane has one athlete,** who is given the first torso in it. So races have to finish in lanes,
-  and a scan should cover just the finish, and no earlier lap.
+- **A race keeps its first scan,** and no lane can be removed. A ruling can't give a time outside
+  that scan, and a lane that was named by mistake can only be renamed or given a status.
+- **A lane has one athlete,** to whom the camera gives the first torso in it. So unless they're read
+  by hand, races have to finish in lanes, and a scan should cover just the finish, and no earlier
+  lap.
 - **A torso is whatever covers a quarter of a lane for a hundredth of a second.** That hasn't been
-  tried on a real camera, and it misjudges these with no warning:
+  tried on a real camera, and it misjudges these with no warning, until an official rules:
   - Too early: light on less than three quarters of the lanes' rows, or an arm that touches the head
     and makes up the width.
   - Too late, or as not finishing: a small child, a vest or a hoop on it that's the shade of the
@@ -85,8 +130,8 @@ three quarters of the lanes' rows are refused too, which is likelier in a scan w
   athlete's legs on the line, or ends with their head there.
 
 ## What's proved
-The proofs follow a race from the parsed form to its JSON and its table on the page. They assume
-that the libraries work as their authors say, and that the store reads back what it saved.
+The proofs follow a race from the parsed form or ruling to its JSON and its table on the page. They
+assume that the libraries work as their authors say, and that the store reads back what it saved.
 
 **The file** (src/scans.stet, against src/scan_format.stet)
 - A file is decoded exactly when it follows FORMAT.md, and then every field and pixel is what the
@@ -99,7 +144,7 @@ that the libraries work as their authors say, and that the store reads back what
 - A later column never gives an earlier time.
 - A finisher's place is one more than the number who beat them, by hundredths and then thousandths.
   Two share a place exactly when their thousandths are equal. Nobody is listed above someone who
-  beat them, those who didn't finish have no place, and ties are listed by lane.
+  beat them, those with no time have no place, and ties are listed by lane.
 - Each lane assignment that's judged is in the result exactly once. Its time is that of the first
   column in its lane that shows a torso, as NOTES.md defines one, and it has none only if no column
   does. Judging refuses a race only for a lane that's named twice, missing or cut off, or for bad
@@ -111,39 +156,59 @@ that the libraries work as their authors say, and that the store reads back what
 
 **The upload and the store** (src/verdicts.stet, src/uploads.stet, src/state.stet)
 - A judged form has a line for each of its `lane` fields, with that lane and name, and no others.
-  Each line is what the form's file shows, and the form and the file name the same race.
-- A form is only taken for a repeat, and not judged, if it has a stored race's number, lanes, names
-  and SHA-256. Its lines are then the stored ones.
+  Each line is what the form's file shows, or unread if the form says `read=by_hand`. The form and
+  the file name the same race.
+- A form is only taken for a repeat, and not judged, if it has a stored race's number, lanes, names,
+  `read` and SHA-256. Its lines are then the first upload's.
 - Saving a judged race stores those lines under that number, and no other code outside
   src/state.stet can make a race. If it was already stored, saving only succeeds with the same lines
   and the same SHA-256. Either way the race then holds the file that was just handed to the store,
-  which is the form's.
-- Every stored race has at least one line, has each lane once, is ordered and placed as above, and
+  which is the form's. Saving it touches no ruling.
+- Every revision has at least one line, has each lane once, is ordered and placed as above, and
   gives no later column an earlier time.
-- No route changes or removes a stored race, except to replace its file with one that has the same
-  SHA-256.
+- No route changes or removes an uploaded race, except to replace its file with one that has the
+  same SHA-256.
 
-**What's shown** (src/results.stet, src/board.stet)
-- `GET /races/:number` returns the stored race, or 404 if there's none, and an upload's reply is the
-  stored race too. Its lines have the stored order, places, lanes, names and columns, and mark a
-  dead heat exactly where two have the same thousandths. Its JSON reads back as the same values.
+**Rulings** (src/amending.stet, src/rulings.stet, src/state.stet)
+- A ruling's result has each name, column and status that it gives, and all else about each lane as
+  it was. No lane is lost, none is made up, and none is unread.
+- If it gives a column, every finisher has a column of the scan, and that column's time. That it's
+  handed this race's scan is only tested.
+- It's saved as the next revision, only if it quotes the current one. If it does, its items are
+  refused only for an incomplete new lane, a column outside the scan or an unread lane. A ruling
+  that's refused for any of those saves nothing.
+- No route changes or removes a ruling, and no other code outside src/state.stet can make one.
+
+**What's shown** (src/results.stet, src/history.stet, src/board.stet)
+- `GET /races/:number` returns the race's latest revision, or 404 if there's none, and so does the
+  reply to an upload or a ruling. Its lines have the stored order, places, lanes, names, statuses
+  and columns, and mark a dead heat exactly where two have the same thousandths. Its JSON reads back
+  as the same values.
+- A history has every revision in order, each with its stored time, official, reason and lines.
 - A written time reads back as the stored thousandths, rounded up to the hundredth if it's official.
-- Each race that's picked for the page is a stored one. Its table has its number, and a row for each
-  of those lines in order, with the place, "=" for a dead heat, the lane, the escaped name, the time
-  or "DNF", and the thousandths where official times are equal.
+- Each race that's picked for the page is a stored one. Its table has its number, "Judges' ruling"
+  if it has one, and a row for each of its latest lines in order, with the place, "=" for a dead
+  heat, the lane, the escaped name, the time or its status's mark, and the thousandths where
+  official times are equal.
 
 ## What's checked at run time
-- Every change to the store is checked for a race that wasn't uploaded with a camera's key.
-- A race that's read from the disk is checked against the rules for a stored race.
+- Every change to the store is checked for a race that wasn't uploaded with a camera's key, and for
+  a ruling that isn't an official's or isn't the next revision of a stored race.
+- A race or a ruling that's read from the disk is checked against the rules for a revision.
+- A scan that's read for a picture or a ruling is checked against the race's SHA-256. A ruling with
+  a column also checks that the times it starts from are that scan's.
 
 ## What's only tested
 - That the torso rule ignores heads and arms. That's on drawn athletes, in even and uneven lanes and
   on plain and patchy tracks, and not on real ones. Limits, above, says what it gets wrong.
 - Splitting the request into a form, that a well-formed one is accepted, and that a repeat gets 200.
+- Reading a ruling's JSON, that it's saved with the caller's name, and that the name outlasts them.
+- The picture: its range, its pixels and its PNG.
+- That data from the build before rulings opens. test/before_rulings is a folder that it wrote.
 - Each refusal's status, code and message.
-- That results and scans survive crashes, disk faults and a year's wait, and that the download is
-  the uploaded file. That includes one that a repeat has put back, and that repeats leave just one
-  copy on the disk.
+- That results, rulings and scans survive crashes and disk faults, that results and scans survive a
+  year's wait, and that the download is the uploaded file. That includes one that a repeat has put
+  back, and that repeats leave just one copy on the disk.
 - The JSON's field names, and how a time is split into hours, minutes and seconds.
 - Which races the page picks, their order, and putting their tables into the page.
 - Who may use each route, that a removed official is shut out, and the server's events.
