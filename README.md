@@ -44,7 +44,8 @@ null, and the page shows "DQ", "DNS", "DNF" or "Photo".
 
 An upload may be 128 MiB. The largest takes from 1 to 8 seconds, and 530 MB of memory. Each picture,
 and each ruling with a column, decodes the whole scan again. For the largest, that takes under a
-second and about 400 MB.
+second and about 400 MB. They find the scan by looking through `DATA/blobs`, so they rely on the
+store's keeping each file's bytes there as they came.
 
 Back up `DATA` before you upgrade from a build that had no rulings, since that build can't open it
 afterward.

@@ -1,9 +1,9 @@
 // Gives the officials a race's scan file, exactly as it was uploaded, to hear a protest.
 import codec
 import error
+import io
 import sha256
 import server/attachments
-import server/blobs
 import server/http { Request, Staff }
 import server/verbs { Verbs }
 import ./scans { RaceNumber, Scan }
@@ -38,35 +38,36 @@ pub fn examine<T: Copy + Owned>(
   number: RaceNumber,
   look: pure fn(Scan) -> T fails error.Error,
 ) -> T {
-  file = read_file(number)
-  kept = kept_scan(number)
-  request.compute(() => {
-    if codec.hex(sha256.sha256(file)) != kept.sha256 {
-      fail error.new(503, "the scan of race {number} isn't the file that was uploaded")
-    }
-
-    look(scans.decode(file) catch _ { panic("a scan was decoded before it was kept") })
-  })
+  file = read_scan(request, number)
+  request.compute(() => look(scans.decode(file) catch _ {
+    panic("a kept scan was decoded before")
+  }))
 }
 
-fn read_file(number: RaceNumber) -> List<u8> {
+// server/attachments can send a file, but has no call that returns its bytes or its name. So this
+// looks in its folder for a file that starts with bytes that have the scan's SHA-256.
+fn read_scan(request: Request, number: RaceNumber) -> List<u8> {
+  folder: Path = "{database.upload_folder().path}/blobs"
   loop {
-    scan = kept_scan(number)
-    var file = List<u8>()
-    file.reserve(scan.blob.size)
-    blobs.read(
-      database.upload_folder(),
-      scan.blob,
-      0,
-      scan.blob.size,
-      part => file.extend(part),
-    ) catch e {
-      if kept_scan(number) != scan { continue }  // A repeat has just replaced this copy.
-      fail e
+    kept = kept_scan(number)
+    names = io.list_names(folder) catch _ { fail error.new(503, "the scans can't be listed") }
+    for name in names {
+      // A file that can't be read may be another race's, or one that has just been freed.
+      file =
+        (read_if_race("{folder}/{name}", number, kept.blob.size) catch _ { none }) else continue
+      if request.compute(() => codec.hex(sha256.sha256(file))) == kept.sha256 { return file }
     }
 
-    return file
+    // Otherwise a repeat has replaced the copy meanwhile.
+    if kept_scan(number) == kept { fail error.new(503, "the scan of race {number} is lost") }
   }
+}
+
+// Returns a file's first `size` bytes, if it has that many and its header names this race.
+fn read_if_race(path: Path, number: RaceNumber, size: Int) -> List<u8>? {
+  file = io.open(path)
+  if file.read_exact(scans.race_number_at, 2)?.be16(0) != number { return none }
+  file.read_exact(0, size)
 }
 
 fn kept_scan(number: RaceNumber) -> attachments.File {

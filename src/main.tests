@@ -946,10 +946,32 @@ test "a picture gets 503 while its scan is lost or damaged" with scenarios {
     (judge, station) = (official(), camera())
     _ = upload_final(station, 1)
     first = picture(judge, "from=0&to=9").bytes()
-    damage_scan(1, each(Damage.deleted, :flipped(3_000), :cut_short(0)))
+    damage_scan(1, :cut_short(0))  // That byte is the store's own, so the scan is still whole.
+    expect picture(judge, "from=0&to=9").bytes() == first
+
+    damage_scan(1, each(Damage.deleted, :flipped(3_000), :cut_short(100)))
     expect picture(judge, "from=0&to=9").status() == 503
     expect upload_final(station, 1).status() == 200
     expect picture(judge, "from=0&to=9").bytes() == first
+  })
+}
+
+test "no other file on the disk is taken for a race's scan" with scenarios {
+  with_server(() => {
+    (judge, station) = (official(), camera())
+    for race in [u16(1), 2] { _ = upload_final(station, race) }
+    first = picture(judge, "from=0&to=239").bytes()
+
+    // This is a valid scan of the same race and size, which started a second later.
+    other = Shot { ..final(1), start_micros: 10_700_000 }.file()
+    [kept] = copies_of(1) else panic("there should be one copy")
+    for name in ["0", "z"] { write_file("data/blobs/{name}", other) }
+    expect picture(judge, "from=0&to=239").bytes() == first
+    expect rule(judge, 0, `{"lane": 3, "column": 0}`).text_at("results.0.raw_time") == "9.700"
+
+    write_file(kept, other)
+    expect picture(judge, "from=0&to=239").status() == 503
+    expect rule(judge, 1, `{"lane": 3, "column": 0}`).status() == 503
   })
 }
 

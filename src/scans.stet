@@ -14,6 +14,7 @@ pub const max_pixels = 1 << 28
 const min_lane_rows = 16
 
 const signature = "FINS"
+pub const race_number_at = 5  // after the signature and the version
 const repeat_bit = 0x8000
 
 pub type RaceNumber = Int where 1 <= it <= 65_535
