@@ -1,7 +1,14 @@
 # Notes
 
 ## Open questions
-None.
+The ticket lets a ruling go back to any earlier revision, but two kinds would break a rule below.
+The rules win, so both are refused.
+- **Should going back remove a lane that a later ruling added?** Rule 4 says that no lane is ever
+  removed, so it gets 422 `removed_lanes`. Keeping the lane wouldn't give that revision's results,
+  and could leave an overturned winner in first place. So once a ruling adds a lane, the revisions
+  before it can only be typed in again, with `lanes`.
+- **Should a race that's read by hand go back to revision 0?** Its lanes would be unread, against
+  rule 12, so it gets 422 `unread_lanes`.
 
 ## Rules that must always hold
 1. Nobody is given a time faster than they ran: an official time is the raw thousandths rounded up
@@ -14,15 +21,15 @@ None.
 5. The camera times an athlete when their torso reaches the line, and not an arm or a head.
 6. The camera's reading, its file and every accepted ruling, with who ruled, are never changed or
    lost, even after a crash or that official's removal. When an upload gets 200 or 201, its file can
-   be downloaded, byte for byte.
+   be downloaded, byte for byte. Going back erases nothing: every earlier revision stays as it was.
 7. Only the camera station can upload a race.
 8. The camera's reading takes no time from a column that has three quarters or more of its lane rows
    covered. Those are the rows of all the scan's lanes, named or not, and not the rows between them.
    A stored race isn't judged again, by this rule or any other.
 9. A removed official can do nothing that a stranger can't, with any password, session or key of
    their own.
-10. Only an official's ruling changes a result, and only one that quotes the current revision. A
-    refused ruling changes nothing.
+10. Only an official's ruling changes a result, and only one that quotes the current revision. Going
+    back is such a ruling. A refused ruling changes nothing.
 11. Every time is that of a column of the race's scan. Nobody can type one in.
 12. No ruling leaves a lane unread, since half a result may show a false winner.
 
@@ -50,9 +57,13 @@ which README.md gives. Where an official chose the column, rules 1 and 3 go by t
 - A ruling's names lose the spaces around them, as an upload's do. Its reason is kept as it was sent.
 - A null in a ruling gets 400, since it could mean either "leave this" or "clear this".
 - A ruling that leaves the result as it was still counts, and is a new revision.
-- A disqualified athlete's column isn't remembered for them. To reinstate them, give it again.
-- A ruling with several faults gets the first of: 404, 400 for its JSON, 503 for a lost scan, 409,
-  400 for an incomplete new lane, `bad_column` and `unread_lanes`.
+- A ruling with `back_to` makes the next revision, whose results are exactly those of the one that
+  it names. It doesn't need the scan, and the race stays marked "Judges' ruling".
+- A disqualified athlete's column isn't remembered for them. To reinstate them, give it again, or go
+  back to a revision that has it.
+- A ruling with several faults gets the first of: 404, 400 for its JSON or a `back_to` that isn't
+  below the quoted revision, 503 for a lost scan, 409, 400 for an incomplete new lane, `bad_column`,
+  `unread_lanes` and `removed_lanes`.
 - A picture whose `from` is negative gets 400, since no such column could be at its left.
 - The page shows ten races at a time, latest first. It marks a dead heat with "=", and shows the
   thousandths where official times are equal.
