@@ -1160,6 +1160,18 @@ test "a race that was stored before there were rulings can be ruled on" with sce
   })
 }
 
+// The build before `back_to` wrote this folder. It has the clean race, and kim's protest.
+const ruled_data = embed "../test/before_going_back/"
+
+test "a ruling that an earlier build stored reads as it did" with scenarios {
+  scenarios.run(main, autostart: false, settings: judge_settings, () => {
+    for (name, contents) in ruled_data { write_file("data/{name}", contents) }
+    start([])
+    expect sheet(anonymous().get("/races/1")) == after_protest
+    expect history_of(official()).map(it => it.official else "-") == ["-", "kim"]
+  })
+}
+
 fn history_of(client: TestClient, race: Int = 1) -> List<history.Revision> {
   json.decode<History>(client.get("/races/{race}/history").body).revisions
 }

@@ -1,0 +1,2 @@
+
+3653648842 6590 11 2 4044
