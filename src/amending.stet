@@ -27,7 +27,7 @@ pub type Items = List<Item>
 // All that a ruling needs from the race's scan.
 pub data Timeline { timebase: Timebase, columns: u32 }
 
-pub type Refusal = incomplete(Lane) | bad_column(Int) | unread(Lane)
+pub type Refusal = incomplete(Lane) | bad_column(Int) | unread(Lane) | removed(Lane)
 
 pub fn needs_timeline(items: [Item]) -> Bool { items.any(item => item.column is not none) }
 
@@ -110,6 +110,7 @@ spec fn is_fair_refusal(
     :unread(lane) => standings.any(
       line => line.run.entry.lane == lane and line.run.outcome is :unread
     ) and every item in items { item.lane != lane or not gives_outcome(item) }
+    :removed(_) => false
   }
 }
 
@@ -257,4 +258,19 @@ table outcome_of(status: Status) -> Outcome {
   :disqualified   => :disqualified
   :did_not_start  => :did_not_start
   :did_not_finish => :did_not_finish
+}
+
+// Returns an earlier revision's lines as the next result. Like any other ruling, going back can't
+// leave a lane unread, or remove one.
+pub fn go_back(standings: [Standing], earlier: [Standing]) -> List<Standing> fails Refusal {
+  if earlier.first_where(line => line.run.outcome is :unread) is some(line) {
+    fail Refusal.unread(line.run.entry.lane)
+  }
+
+  for line in standings {
+    lane = line.run.entry.lane
+    if not earlier.any(kept => kept.run.entry.lane == lane) { fail Refusal.removed(lane) }
+  }
+
+  copy earlier
 }

@@ -1163,12 +1163,17 @@ test "a race that was stored before there were rulings can be ruled on" with sce
 // The build before `back_to` wrote this folder. It has the clean race, and kim's protest.
 const ruled_data = embed "../test/before_going_back/"
 
-test "a ruling that an earlier build stored reads as it did" with scenarios {
+test "a ruling that an earlier build stored reads as it did, and can be overturned" with scenarios {
   scenarios.run(main, autostart: false, settings: judge_settings, () => {
     for (name, contents) in ruled_data { write_file("data/{name}", contents) }
     start([])
     expect sheet(anonymous().get("/races/1")) == after_protest
-    expect history_of(official()).map(it => it.official else "-") == ["-", "kim"]
+    judge = official()
+    expect history_of(judge).map(it => it.official else "-") == ["-", "kim"]
+
+    back = go_back(judge, 1, to: 0)
+    expect is_accepted(back, clean_times) and back.int_at("revision") == 2
+    expect lines_in(back) == lines_in(upload_shot(camera(), clean_race(2)))
   })
 }
 
@@ -1361,6 +1366,139 @@ test "an upload with another `read` than the first isn't a repeat" with scenario
     expect upload(station, "1", finalists, final(1).file(), ["camera"]).status() == 400
     expect upload_by_hand(station, final(2), finalists).status() == 201
     expect is_conflict(upload_final(station, 2), "already_resolved")
+  })
+}
+
+fn go_back(client: TestClient, revision: Int, to: Int, race: Int = 1) -> Reply {
+  body = json.object().put("revision", revision).put("reason", "Appeal upheld").put("back_to", to)
+  client.post("/races/{race}/rulings", body.finish())
+}
+
+test "going back is a ruling, and can itself be overturned" with scenarios {
+  with_server(() => {
+    start(["OFFICIAL_NAME=kim"])
+    (judge, station) = (official(), camera())
+    first = upload_shot(station, clean_race(1))
+    protested = rule(official("kim"), 0, protest)
+    before = history_of(judge)
+    screen = anonymous().stream("/events")
+    expect screen.next(1s).contains("changed")
+
+    back = go_back(judge, 1, to: 0)
+    expect back.status() == 201 and back.int_at("revision") == 2
+    expect lines_in(back) == lines_in(first)
+    expect sheet(back)[..3] == ["1 lane 1 9.76 9.755", "2 lane 2 9.76 9.760", "3 lane 3 9.77 9.765"]
+    expect screen.next(100ms).contains("changed")
+    page = anonymous().get("/")
+    expect not page.body.contains("DQ")
+    expect page.body.contains("Race 1<small> Judges' ruling</small></caption>")
+    expect rows_on(page)[0] == ["1", "1", "Runner 1", "9.76", "(9.755)"]
+    revisions = history_of(judge)
+    expect revisions[..2] == before
+    expect revisions.map(it => (it.revision, it.official else "-", it.reason else "-"))
+      == [(0, "-", "-"), (1, "kim", "Protest upheld"), (2, "judge", "Appeal upheld")]
+
+    expect is_conflict(go_back(judge, 1, to: 0), "stale_revision")
+    again = go_back(judge, 2, to: 1)
+    expect again.status() == 201 and again.int_at("revision") == 3
+    expect sheet(again) == after_protest
+
+    power_loss()
+    start([])
+    expect anonymous().get("/races/1").body == again.body
+    expect history_of(judge).map(it => it.results) == [first, protested, back, again].map(lines_in)
+    repeat = upload_shot(station, clean_race(1))
+    expect repeat.status() == 200 and repeat.body == again.body
+  })
+}
+
+test "going back undoes several rulings, and the next one starts from there" with scenarios {
+  with_server(() => {
+    judge = official()
+    _ = upload_shot(camera(), clean_race(1))
+    renamed = rule(judge, 0, `{"lane": 2, "athlete": "Bo Eklund"}`)
+    expect rule(judge, 1, `{"lane": 8, "status": "did_not_start"}`).status() == 201
+    third = rule(judge, 2, `{"lane": 2, "athlete": "Bo Ek"}, {"lane": 4, "column": 100}`)
+    expect sheet(third)[0] == "1 lane 4 9.75 9.750"
+
+    back = go_back(judge, 3, to: 1)
+    expect back.int_at("revision") == 4 and lines_in(back) == lines_in(renamed)
+    expect back.text_at("results.1.athlete") == "Bo Eklund"
+    expect sheet(back)[3] == "4 lane 4 9.77 9.770" and back.int_at("results.3.column") == 140
+    expect sheet(back)[7] == "8 lane 8 9.79 9.790"
+
+    next = rule(judge, 4, `{"lane": 1, "status": "disqualified"}`)
+    expect sheet(next)[0] == "1 lane 2 9.76 9.760"
+    expect next.text_at("results.0.athlete") == "Bo Eklund"
+  })
+}
+
+test "a race that's read by hand goes back without its scan, but never to being unread"
+    with scenarios {
+  with_server(() => {
+    judge = official()
+    _ = upload_by_hand(camera(), clean_race(1))
+    items = List.filled_by(8, at => "\{\"lane\": {at + 1}, \"column\": {110 + 10 * at}\}")
+    expect rule(judge, 0, items.join(",")).status() == 201
+    protested = rule(judge, 1, protest)
+    damage_scan(1, :deleted)
+
+    expect is_refused(go_back(judge, 2, to: 0), "unread_lanes")
+    expect anonymous().get("/races/1").body == protested.body
+
+    back = go_back(judge, 2, to: 1)
+    expect is_accepted(back, clean_times) and back.int_at("revision") == 3
+    expect sheet(back)[0] == "1 lane 1 9.76 9.755" and back.int_at("results.0.column") == 110
+  })
+}
+
+test "going back can't remove a lane that a ruling added" with scenarios {
+  with_server(() => {
+    judge = official()
+    _ = upload_shot(camera(), clean_race(1), all_eight[1..])
+    added = rule(judge, 0, `{"lane": 1, "athlete": "Ann Lee", "column": 110}`)
+    protested = rule(judge, 1, protest)
+
+    refused = go_back(judge, 2, to: 0)
+    expect is_refused(refused, "removed_lanes") and refused.text_at("message").contains("lane 1 ")
+    expect anonymous().get("/races/1").body == protested.body
+    expect lines_in(go_back(judge, 2, to: 1)) == lines_in(added)
+  })
+}
+
+test "a refusal to go back changes nothing" with scenarios {
+  with_server(() => {
+    (judge, station) = (official(), camera())
+    _ = upload_shot(station, clean_race(1))
+    expect go_back(judge, 0, to: 0).status() == 400
+    protested = rule(judge, 0, protest)
+
+    bad_ends: List<Text> = [
+      `"reason": "Why", "back_to": 1`,
+      `"reason": "Why", "back_to": 2`,
+      `"reason": "Why", "back_to": -1`,
+      `"reason": "Why", "back_to": 0.5`,
+      `"reason": "Why", "back_to": "0"`,
+      `"reason": "Why", "back_to": null`,
+      `"reason": " ", "back_to": 0`,
+      `"back_to": 0`,
+      `"reason": "Why", "back_to": 0, "lanes": [{"lane": 2, "column": 121}]`,
+      `"reason": "Why", "back_to": 0, "lanes": []`,
+      `"reason": "Why", "back_to": 0, "lanes": null`,
+      `"reason": "Why", "back_to": null, "lanes": [{"lane": 2, "column": 121}]`,
+      `"reason": "Why"`,
+    ]
+    for fields in bad_ends {
+      expect judge.post("/races/1/rulings", "\{\"revision\": 1, {fields}\}").status() == 400
+    }
+
+    // The range goes by the revision that's quoted, and not by the race's.
+    expect go_back(judge, 0, to: 0).status() == 400
+    expect is_conflict(go_back(judge, 9, to: 5), "stale_revision")
+
+    for client in [anonymous(), station] { expect go_back(client, 1, to: 0).status() == 401 }
+    expect go_back(judge, 1, to: 0, race: 2).status() == 404
+    expect anonymous().get("/races/1").body == protested.body
   })
 }
 

@@ -18,7 +18,12 @@ pub fn add_routes(edit router: http.Router<Text>) {
 }
 
 // `revision` is the one that the official was looking at.
-data NewRuling is Json { revision: Int, reason: Reason, lanes: Items }
+data NewRuling { revision: Int, reason: Reason, lanes: Items?, back_to: Int? }
+  where (lanes is none) != (back_to is none), "needs either lanes or back_to, and not both",
+    back_to is not some(earlier) or 0 <= earlier < revision,
+    "can only go back to a revision before the one that it quotes"
+
+NewRuling is Json { null_is_none = false }
 
 fn rule(
   caller: Staff<Text>,
@@ -30,7 +35,7 @@ fn rule(
   new = body.read()
 
   // A race's scan never changes, so it can be read before the change. Only a column needs it.
-  timeline = if amending.needs_timeline(new.lanes) {
+  timeline = if new.lanes is some(items) and amending.needs_timeline(items) {
     evidence.examine(request, number, scan => Timeline {
       timebase: scan.timebase,
       columns: scan.columns,
@@ -55,10 +60,8 @@ fn record(
 ) -> Response {
   claim identical(state.races, (old state).races)
   claim if fails { identical(state.rulings, (old state).rulings) }
-  claim if new.revision == (old state).rulings.count_under(number) {
-    if amending.apply((old state).current_standings(number), new.lanes, timeline) succeeds {
-      succeeds
-    }
+  claim if new.revision == (old state).rulings.count_under(number) and new.lanes is some(items) {
+    if amending.apply((old state).current_standings(number), items, timeline) succeeds { succeeds }
   }
 
   claim if succeeds {
@@ -69,9 +72,11 @@ fn record(
       and ruling.at == now
       and ruling.official == official
       and ruling.reason == new.reason
-      and amending.is_ruled(ruling.standings, (old state).current_standings(number), new.lanes)
-      and (if timeline is some(known) {
-        every line in ruling.standings { amending.is_on(known, line.run) }
+      and (if new.lanes is some(items) {
+        amending.is_ruled(ruling.standings, (old state).current_standings(number), items)
+          and if timeline is some(known) {
+            every line in ruling.standings { amending.is_on(known, line.run) }
+          }
       })
       and result == http.json_of(201, results.view_of(number, state))
   }
@@ -81,7 +86,12 @@ fn record(
     fail error.conflict("race {number} is at revision {revision}", code: "stale_revision")
   }
 
-  standings = amending.apply(state.current_standings(number), new.lanes, timeline) catch refusal {
+  current = state.current_standings(number)
+  standings = match (new.lanes, new.back_to) {
+    (some(items), _) => amending.apply(current, items, timeline)
+    (_, some(earlier)) => amending.go_back(current, state.standings_at(number, earlier))
+    else => panic("a ruling has lanes or back_to")
+  } catch refusal {
     fail error_for(refusal)
   }
 
@@ -95,5 +105,7 @@ fn error_for(refusal: Refusal) -> error.Error {
       error.bad_request("lane {lane} is new, so it needs an athlete and an outcome")
     :bad_column(column) => error.new(422, "the scan has no column {column}", code: "bad_column")
     :unread(lane) => error.new(422, "lane {lane} would still be unread", code: "unread_lanes")
+    :removed(lane) =>
+      error.new(422, "lane {lane} was added later, and can't be removed", code: "removed_lanes")
   }
 }

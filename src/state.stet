@@ -87,7 +87,11 @@ pub fn State.ruling(self, number: RaceNumber, revision: Int) -> Ruling {
 
 // Returns the lines of a stored race's latest revision.
 pub fn State.current_standings(self, number: RaceNumber) -> List<Standing> {
-  revision = @revision_of(number)
+  @standings_at(number, @revision_of(number))
+}
+
+// Returns the lines of a stored race's revision, which has to be from 0 to its latest.
+pub fn State.standings_at(self, number: RaceNumber, revision: Int) -> List<Standing> {
   if revision == 0 {
     return (@races.get(number) else panic("the race isn't stored")).standings
   }
