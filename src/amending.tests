@@ -75,9 +75,10 @@ fn items_of(changes: [Change], turn: Int) -> List<Item> {
   items
 }
 
+// Each ruling may be followed by an appeal, which picks an earlier revision to go back to.
 test "any series of rulings agrees with a plain model" (
   is_by_hand: Bool,
-  rulings: List<(Change, Change?, Change?)>,
+  rulings: List<(Change, Change?, Change?, u8?)>,
 ) {
   (outcome, status) = if is_by_hand {
     (Outcome.unread, "unread")
@@ -89,7 +90,8 @@ test "any series of rulings agrees with a plain model" (
   var standings =
     ranking.rank(lanes.map(lane => Run { entry: Entry { lane, athlete: "Ann" }, outcome }))
   var sheet: Sheet = Map.of(lanes, lane => (lane, ("Ann", status, none)))
-  for turn, (first, second, third) in rulings {
+  var revisions: List<(List<Standing>, Sheet)> = [(standings, sheet)]
+  for turn, (first, second, third, appeal) in rulings {
     items = items_of([first, second else first, third else first], turn)
     known = if items.any(item => item.column is not none) { timeline } else { none }
     match refusal_of(sheet, items) {
@@ -99,7 +101,22 @@ test "any series of rulings agrees with a plain model" (
       none => {
         standings = apply(standings, items, known)
         for item in items { write_on(edit sheet, item) }
+        revisions.push((standings, sheet))
       }
+    }
+
+    expect standings.map(line_of) == lines_of(sheet)
+
+    if revisions.size == 1 { continue }
+    (earlier, earlier_sheet) = revisions[(appeal else continue) % (revisions.size - 1)]
+    if earlier_sheet.any((_, line) => line.1 == "unread") {
+      expect go_back(standings, earlier) fails :unread(_)
+    } else if earlier_sheet.size < sheet.size {
+      expect go_back(standings, earlier) fails :removed(_)
+    } else {
+      standings = go_back(standings, earlier)
+      sheet = earlier_sheet
+      revisions.push((standings, sheet))
     }
 
     expect standings.map(line_of) == lines_of(sheet)

@@ -1502,6 +1502,53 @@ test "a refusal to go back changes nothing" with scenarios {
   })
 }
 
+test "of officials who go back or rule on one revision at once, just one succeeds" with scenarios {
+  with_server(() => {
+    start(["OFFICIAL_NAME=kim"])
+    (judge, kim) = (official(), official("kim"))
+    first = upload_final(camera(), 1)
+    protested = rule(kim, 0, protest)
+    expect rule(kim, 1, `{"lane": 2, "athlete": "Bo Eklund"}`).status() == 201
+    before = history_of(judge)
+
+    replies = simulate(only: [], () => tasks.map_index(3, i => match i {
+      0 => go_back(judge, 2, to: 0)
+      1 => go_back(kim, 2, to: 1)
+      else => rule(kim, 2, `{"lane": 4, "status": "disqualified"}`)
+    }))
+
+    expect replies.map(reply => reply.status()).sorted() == [201, 409, 409]
+    winner = replies.find_where(reply => reply.status() == 201) else panic("one succeeded")
+    if winner < 2 {
+      expect lines_in(replies[winner]) == [first, protested].map(lines_in)[winner]
+    }
+
+    expect anonymous().get("/races/1").body == replies[winner].body
+    after = history_of(judge)
+    expect after.size == 4 and after[..3] == before
+  })
+}
+
+test "whatever fails, going back is kept once, and erases nothing" with scenarios {
+  set_time_limit(120s)
+  with_server(() => {
+    judge = official()
+    first = upload_final(camera(), 1)
+    protested = rule(judge, 0, protest)
+    reply = simulate(() => go_back(judge, 1, to: 0))
+    wait(10s)
+    power_loss()
+    start([])
+
+    // An official who got no reply sends the ruling again.
+    stored = anonymous().get("/races/1")
+    if reply.end is :status(201) { expect stored.body == reply.body }
+    expect go_back(judge, 1, to: 0).status()
+      == if stored.body == protested.body { 201 } else { 409 }
+    expect history_of(judge).map(it => it.results) == [first, protested, first].map(lines_in)
+  })
+}
+
 const example_scan: [u8] = embed "../examples/race-1.scan"
 
 test "the README's example is the race that these tests upload" {
