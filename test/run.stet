@@ -1,7 +1,7 @@
 // Sends the built server the largest race that its limits allow, kills it, and checks that the
 // result and the scan were kept, also after a repeat. Then it asks for the largest picture, and
-// makes the largest ruling and a long history. The environment has the server in PROGRAM and its
-// address in URL.
+// makes the largest ruling and a long history, and goes back over all of it. The environment has
+// the server in PROGRAM and its address in URL.
 import exec
 import json { Json }
 import multipart { Part }
@@ -105,6 +105,14 @@ fn check_largest_rulings(judge: web.Client) {
   if json.decode<History>(reply.body).revisions.size != 1_001 { panic("a revision is missing") }
 }
 
+fn check_going_back(judge: web.Client, uploaded: Result) {
+  body = "\{\"revision\":1000,\"reason\":\"{"r".repeat(1_000)}\",\"back_to\":0\}"
+  post = web.Request { method: "POST", body: :bytes("application/json", body), timeout: 120s }
+  if json.decode<Result>(judge.request("/races/1/rulings", post).body) != uploaded {
+    panic("going back didn't give the upload's result")
+  }
+}
+
 fn main() {
   url = settings.url("URL") else panic("URL isn't set")
   var server = start()
@@ -134,5 +142,6 @@ fn main() {
 
   check_largest_picture(judge)
   check_largest_rulings(judge)
+  check_going_back(judge, result)
   if exec.stop(server, :term, 10s) is not :exited(0) { panic("the server didn't stop cleanly") }
 }
