@@ -260,9 +260,16 @@ table outcome_of(status: Status) -> Outcome {
   :did_not_finish => :did_not_finish
 }
 
+pub spec fn loses_no_lane(after: [Standing], before: [Standing]) -> Bool {
+  every earlier in before { has_lane(after, earlier.run.entry.lane) }
+}
+
 // Returns an earlier revision's lines as the next result. Like any other ruling, going back can't
 // leave a lane unread, or remove one.
 pub fn go_back(standings: [Standing], earlier: [Standing]) -> List<Standing> fails Refusal {
+  claim succeeds == (ranking.is_all_read(earlier) and loses_no_lane(earlier, standings))
+  claim if succeeds { result == earlier }
+
   if earlier.first_where(line => line.run.outcome is :unread) is some(line) {
     fail Refusal.unread(line.run.entry.lane)
   }

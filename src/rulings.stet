@@ -5,6 +5,7 @@ import server/http { Request, Response, Staff }
 import server/verbs { Verbs }
 import ./amending { Items, Refusal, Timeline }
 import ./evidence
+import ./ranking { Standing }
 import ./results
 import ./scans { RaceNumber }
 import ./state { database, Reason, Ruling, State }
@@ -50,6 +51,15 @@ fn rule(
   })
 }
 
+// Whether these are the lines that are stored for that revision.
+spec fn is_revision(lines: [Standing], number: RaceNumber, revision: Int, state: State) -> Bool {
+  if revision == 0 {
+    state.races.row(number) is some(race) and lines == race.standings
+  } else {
+    state.rulings.row((number, revision)) is some(ruling) and lines == ruling.standings
+  }
+}
+
 fn record(
   edit state: State,
   number: RaceNumber,
@@ -62,6 +72,17 @@ fn record(
   claim if fails { identical(state.rulings, (old state).rulings) }
   claim if new.revision == (old state).rulings.count_under(number) and new.lanes is some(items) {
     if amending.apply((old state).current_standings(number), items, timeline) succeeds { succeeds }
+  }
+
+  claim if new.revision == (old state).rulings.count_under(number)
+      and new.back_to is some(earlier) {
+    lines = (old state).standings_at(number, earlier)
+    if amending.go_back((old state).current_standings(number), lines) succeeds { succeeds }
+  }
+
+  // No athlete drops out of the result, whichever kind of ruling it is.
+  claim if succeeds {
+    amending.loses_no_lane(state.current_standings(number), (old state).current_standings(number))
   }
 
   claim if succeeds {
@@ -77,6 +98,9 @@ fn record(
           and if timeline is some(known) {
             every line in ruling.standings { amending.is_on(known, line.run) }
           }
+      })
+      and (if new.back_to is some(earlier) {
+        is_revision(ruling.standings, number, earlier, old state)
       })
       and result == http.json_of(201, results.view_of(number, state))
   }
