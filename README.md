@@ -66,12 +66,23 @@ or `did_not_finish`. A new lane, from 1 to 255, needs both an athlete and an out
 then worked out again. The page marks the race "Judges' ruling", and it keeps its position and
 `resolved_at`.
 
+To **go back** to an earlier revision, send `back_to` in place of `lanes`:
+
+    curl 127.0.0.1:8080/races/1/rulings -H "Authorization: Bearer $TOKEN" --json '{"revision": 1,
+      "reason": "Appeal upheld", "back_to": 0}'
+
+That's a ruling too. It makes the next revision, with the results of the one that it names, so the
+history loses nothing and the race stays marked. It works while the scan is lost. It can't go back
+to before a lane was added, or to revision 0 of a race that's read by hand.
+
 | Refusal | When |
 |-|-|
 | 400 | The reason is blank or over 1,000 bytes, there are no items, a lane comes twice, an item breaks the rules above, a field is unknown, or an upload would refuse the name |
+| 400 | It has both `lanes` and `back_to`, or neither, or `back_to` isn't a whole number from 0 to one less than `revision` |
 | 409 `stale_revision` | The race is at another revision. Read it again before you rule |
 | 422 `bad_column` | A column is outside the scan |
 | 422 `unread_lanes` | A lane would be left unread |
+| 422 `removed_lanes` | Going back would remove a lane that a later ruling added |
 | 503 | The ruling has a column, and the scan is lost |
 
 The **history** is `{"revisions": [...]}`. Each has `revision`, `at`, `official`, `reason`, and
@@ -171,13 +182,16 @@ assume that the libraries work as their authors say, and that the store reads ba
   same SHA-256.
 
 **Rulings** (src/amending.stet, src/rulings.stet, src/state.stet)
-- A ruling's result has each name, column and status that it gives, and all else about each lane as
-  it was. No lane is lost, none is made up, and none is unread.
-- If it gives a column, every finisher has a column of the scan, and that column's time. That it's
+- A ruling with `lanes` has each name, column and status that it gives in its result, and all else
+  about each lane as it was. No lane is made up.
+- A ruling with `back_to` has exactly the lines that are stored for that revision of that race.
+- Neither kind loses a lane, or leaves one unread.
+- If a ruling gives a column, every finisher has a column of the scan, and that column's time. That it's
   handed this race's scan is only tested.
-- It's saved as the next revision, only if it quotes the current one. If it does, its items are
-  refused only for an incomplete new lane, a column outside the scan or an unread lane. A ruling
-  that's refused for any of those saves nothing.
+- It's saved as the next revision, only if it quotes the current one, and every earlier revision
+  stays as it was. If it does quote it, its items are refused only for an incomplete new lane, a
+  column outside the scan or an unread lane, and going back only for an unread or a removed lane. A
+  ruling that's refused for any of those saves nothing.
 - No route changes or removes a ruling, and no other code outside src/state.stet can make one.
 
 **What's shown** (src/results.stet, src/history.stet, src/board.stet)
@@ -204,8 +218,10 @@ assume that the libraries work as their authors say, and that the store reads ba
   on plain and patchy tracks, and not on real ones. Limits, above, says what it gets wrong.
 - Splitting the request into a form, that a well-formed one is accepted, and that a repeat gets 200.
 - Reading a ruling's JSON, that it's saved with the caller's name, and that the name outlasts them.
+- That going back works while the scan is lost.
 - The picture: its range, its pixels and its PNG.
-- That data from the build before rulings opens. test/before_rulings is a folder that it wrote.
+- That data from the builds before rulings and before `back_to` opens. test/before_rulings and
+  test/before_going_back are folders that they wrote.
 - Each refusal's status, code and message.
 - That results, rulings and scans survive crashes and disk faults, that results and scans survive a
   year's wait, and that the download is the uploaded file. That includes one that a repeat has put
