@@ -142,8 +142,10 @@ three quarters of the lanes' rows are refused too, which is likelier in a scan w
   athlete's legs on the line, or ends with their head there.
 
 ## What's proved
-The proofs follow a race from the parsed form or ruling to its JSON and its table on the page. They
-assume that the libraries work as their authors say, and that the store reads back what it saved.
+The proofs cover each step from a parsed form or ruling to the race's JSON and its table on the page.
+Of the routes that join those steps, only `GET /races/:number` is proved. The others are only tested,
+and so is finding the race's scan for a ruling. The proofs assume that the libraries work as their
+authors say, and that the store reads back what it saved.
 
 **The file** (src/scans.stet, against src/scan_format.stet)
 - A file is decoded exactly when it follows FORMAT.md, and then every field and pixel is what the
@@ -157,48 +159,48 @@ assume that the libraries work as their authors say, and that the store reads ba
 - A finisher's place is one more than the number who beat them, by hundredths and then thousandths.
   Two share a place exactly when their thousandths are equal. Nobody is listed above someone who
   beat them, those with no time have no place, and ties are listed by lane.
-- Each lane assignment that's judged is in the result exactly once. Its time is that of the first
-  column in its lane that shows a torso, as NOTES.md defines one, and it has none only if no column
-  does. Judging refuses a race only for a lane that's named twice, missing or cut off, or for bad
-  light.
-- Judging takes no time from a column with three quarters of its lane rows covered. A refusal for
-  bad light is for the earliest such column that would have given a named lane its time.
-- No lane gets a time, or "did not finish", if its first torso may be one that the start or the end
-  of the scan cuts through.
+- The camera's reading has each named lane exactly once. A lane's time is that of its first column
+  that shows a torso, as NOTES.md defines one, and it has none only if no column does. That may not
+  be the athlete's real torso: see Limits.
+- The camera's reading takes no time from a column with three quarters or more of its lane rows
+  covered. A refusal for bad light is for the earliest such column that would have given a named
+  lane its time.
+- It gives a lane no time, and no "did not finish", if the start or the end of the scan may cut
+  through that lane's first torso.
+- Judging refuses a race only for bad light, or for a lane that's named twice, missing or cut off.
 
 **The upload and the store** (src/verdicts.stet, src/uploads.stet, src/state.stet)
 - A judged form has a line for each of its `lane` fields, with that lane and name, and no others.
   Each line is what the form's file shows, or unread if the form says `read=by_hand`. The form and
   the file name the same race.
-- A form is only taken for a repeat, and not judged, if it has a stored race's number, lanes, names,
-  `read` and SHA-256. Its lines are then the first upload's.
-- Saving a judged race stores those lines under that number, and no other code outside
-  src/state.stet can make a race. If it was already stored, saving only succeeds with the same lines
-  and the same SHA-256. Either way the race then holds the file that was just handed to the store,
-  which is the form's. Saving it touches no ruling.
+- An upload counts as a repeat only if it has the number, lanes, names, `read` and SHA-256 of a
+  stored race's first upload.
+- Saving an upload stores its lines and its file under its race number, and touches no ruling. If the
+  race is already stored, that only succeeds with the same lines and the same SHA-256.
+- No other code outside src/state.stet can make a race.
 - Every revision has at least one line, has each lane once, is ordered and placed as above, and
   gives no later column an earlier time.
 - No route changes or removes an uploaded race, except to replace its file with one that has the
   same SHA-256.
 
 **Rulings** (src/amending.stet, src/rulings.stet, src/state.stet)
-- A ruling with `lanes` has each name, column and status that it gives in its result, and all else
-  about each lane as it was. No lane is made up.
-- A ruling with `back_to` has exactly the lines that are stored for that revision of that race.
+- A ruling with `lanes` sets the names, columns and statuses that it gives, and changes no others.
+  It adds no lane that it doesn't name.
+- A ruling with `back_to` gives exactly the results that are stored for that revision of that race.
 - Neither kind loses a lane, or leaves one unread.
-- If a ruling gives a column, every finisher has a column of the scan, and that column's time. That it's
-  handed this race's scan is only tested.
-- It's saved as the next revision, only if it quotes the current one, and every earlier revision
-  stays as it was. If it does quote it, its items are refused only for an incomplete new lane, a
-  column outside the scan or an unread lane, and going back only for an unread or a removed lane. A
-  ruling that's refused for any of those saves nothing.
+- After a ruling that gives a column, every finisher has a column of the scan, and that column's time.
+- A ruling is saved only if it quotes the current revision. It becomes the next one, and every
+  earlier revision stays as it was.
+- What a ruling asks for is refused only for an incomplete new lane, a column outside the scan, or
+  leaving a lane unread or removed. Then nothing is saved, as with a stale revision. The refusals
+  for bad JSON, the wrong caller, a lost scan or a disk fault are only tested.
 - No route changes or removes a ruling, and no other code outside src/state.stet can make one.
 
 **What's shown** (src/results.stet, src/history.stet, src/board.stet)
-- `GET /races/:number` returns the race's latest revision, or 404 if there's none, and so does the
-  reply to an upload or a ruling. Its lines have the stored order, places, lanes, names, statuses
-  and columns, and mark a dead heat exactly where two have the same thousandths. Its JSON reads back
-  as the same values.
+- `GET /races/:number` returns the race's latest revision, or 404 if there's no such race. Saving an
+  upload or a ruling answers with the latest revision too.
+- A result's lines have the stored order, places, lanes, names, statuses and columns, and mark a dead
+  heat exactly where two have the same thousandths. Its JSON reads back as the same values.
 - A history has every revision in order, each with its stored time, official, reason and lines.
 - A written time reads back as the stored thousandths, rounded up to the hundredth if it's official.
 - Each race that's picked for the page is a stored one. Its table has its number, "Judges' ruling"
