@@ -444,6 +444,77 @@ test "torsos are taken for light once they cover three quarters of the lanes" wi
   })
 }
 
+fn blames_lane(reply: Reply, lane: Int) -> Bool {
+  is_refused(reply, "unnamed_lane") and reply.text_at("message").contains("lane {lane} ")
+}
+
+test "a form that leaves out a finisher is refused, and the full one is accepted" with scenarios {
+  with_server(() => {
+    (station, clean) = (camera(), clean_race(1))
+    expect blames_lane(upload_shot(station, clean, all_eight[1..]), 1)
+    expect blames_lane(
+      upload_shot(station, clean, all_eight[..2] + [all_eight[3]] + all_eight[5..]),
+      3,
+    )
+    expect anonymous().get("/races/1").status() == 404
+    expect count_files_containing("FINS") == 0
+    expect is_accepted(upload_shot(station, clean), clean_times)
+
+    by_hand = upload_by_hand(station, clean_race(2), all_eight[1..])
+    expect by_hand.status() == 201
+    expect sheet(by_hand) == List.filled_by(7, at => "lane {at + 2} unread")
+  })
+}
+
+// Moves a lane's torso to another column, or takes it out of the picture.
+fn Shot.with_torso(self, lane: Int, column: Int?) -> Shot {
+  patches = @patches.filter_map(torso => {
+    if torso.lane == lane { column.map(at => Patch { ..torso, column: at }) } else { torso }
+  })
+
+  Shot { ..self, patches }
+}
+
+test "an unnamed lane is ignored if it's last, cut off or empty, but not if it ties"
+    with scenarios {
+  with_server(() => {
+    (station, seven) = (camera(), all_eight[..7])
+    columns: List<Int?> = [180, 171, 0, none]
+    for at, column in columns {
+      shot = clean_race(u16(at + 1)).with_torso(8, column)
+      expect is_accepted(upload_shot(station, shot, seven), clean_times[..7])
+    }
+
+    tied = clean_race(9).with_torso(7, 169).with_torso(8, 170)
+    expect blames_lane(upload_shot(station, tied, seven), 8)
+  })
+}
+
+test "an unnamed lane's torso is found whatever the light" with scenarios {
+  with_server(() => {
+    (station, clean) = (camera(), clean_race(1))
+    flashed = Shot { ..clean, patches: clean.patches + light(110, 10, 255) }
+    expect blames_lane(upload_shot(station, flashed, all_eight[2..]), 1)
+    expect blames_lane(upload_shot(station, flashed, ["8:Hal"]), 1)
+
+    late_flash = Shot { ..clean, patches: clean.with_torso(1, none).patches + light(300, 100, 255) }
+    reply = upload_shot(station, late_flash, all_eight[1..])
+    expect is_accepted(reply, clean_times[1..]) and sheet(reply)[0] == "1 lane 2 9.76 9.760"
+  })
+}
+
+test "every other reason to refuse a race comes before an unnamed lane" with scenarios {
+  with_server(() => {
+    (station, clean, seven) = (camera(), clean_race(1), all_eight[1..])
+    expect is_refused(upload(station, "2", seven, clean.file()), "wrong_race")
+    expect is_refused(upload_shot(station, clean, seven + ["2:Bo"]), "repeated_lane")
+    expect is_refused(upload_shot(station, clean, seven + ["9:Ida"]), "missing_lane")
+    expect is_refused(upload_shot(station, clean.with_torso(8, 0), seven), "cut_off")
+    flashed = Shot { ..clean, patches: clean.patches + light(110, 10, 255) }
+    expect blames_light(upload_shot(station, flashed, seven), 110)
+  })
+}
+
 test "the same upload gets the first result, and a different one can't replace it" with scenarios {
   with_server(() => {
     station = camera()
@@ -1174,6 +1245,27 @@ test "a ruling that an earlier build stored reads as it did, and can be overturn
     back = go_back(judge, 1, to: 0)
     expect is_accepted(back, clean_times) and back.int_at("revision") == 2
     expect lines_in(back) == lines_in(upload_shot(camera(), clean_race(2)))
+  })
+}
+
+// The build before `void` wrote this folder. It has the clean race without lane 1, which that build
+// accepted, and a ruling that gives each of that build's statuses.
+const data_without_lane_1 = embed "../test/before_voiding/"
+
+test "a race that an earlier build stored without its winner stands, and can be repeated"
+    with scenarios {
+  scenarios.run(main, autostart: false, settings: judge_settings, () => {
+    for (name, contents) in data_without_lane_1 { write_file("data/{name}", contents) }
+    start([])
+    stored = anonymous().get("/races/1")
+    expect sheet(stored)[0] == "1 lane 2 9.76 9.760"
+    expect sheet(stored)[4..]
+      == ["lane 6 disqualified", "lane 7 did_not_start", "lane 8 did_not_finish"]
+    expect history_of(official())[0].results.filter_map(line => copy line.raw_time)
+      == clean_times[1..]
+
+    again = upload_shot(camera(), clean_race(1), all_eight[1..])
+    expect again.status() == 200 and again.body == stored.body
   })
 }
 

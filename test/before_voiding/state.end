@@ -1,0 +1,2 @@
+
+1326733918 6481 11 2 4044
