@@ -2,7 +2,7 @@
 must not panic
 
 import ./ranking { Crossing, Entry, Lane, Run, Standing }
-import ./scans { Scan }
+import ./scans { Band, Scan }
 import ./timing { Column }
 import ./torso
 
@@ -26,6 +26,24 @@ pub spec fn is_true_to(scan: Scan, run: Run) -> Bool {
 // Whether the athlete's time comes from a column that may only show a flash or a change of light.
 pub spec fn is_timed_by_light(scan: Scan, run: Run) -> Bool {
   run.crossing() is some(crossing) and torso.is_mostly_covered(scan, crossing.column)
+}
+
+// Whether a torso in these rows beat or tied the athlete, and the scan doesn't cut off their first.
+spec fn has_rival(scan: Scan, band: Band, run: Run) -> Bool {
+  run.crossing() is some(crossing)
+    and not torso.is_cut_off(scan, band)
+    and any column in 0..Int(scan.columns) {
+      torso.shows_torso(scan, band, column) and scan.timebase.time_of(column) <= crossing.time
+    }
+}
+
+// Whether everyone who beat or tied a finisher is in the result too.
+pub spec fn has_every_rival(scan: Scan, standings: [Standing]) -> Bool {
+  every band in scan.bands {
+    if (any standing in standings { has_rival(scan, band, standing.run) }) {
+      any standing in standings { standing.run.entry.lane == band.lane }
+    }
+  }
 }
 
 // Whether the scan has no rows for this lane, or cuts off what may be a torso in it.
@@ -91,6 +109,7 @@ pub fn resolve(scan: Scan, entries: [Entry]) -> List<Standing> fails Refusal {
     every standing in result { not is_timed_by_light(scan, standing.run) }
   }
 
+  claim if succeeds { has_every_rival(scan, result) }
   claim if succeeds { ranking.is_ranked(result) }
   claim if succeeds and entries.size > 0 { ranking.is_result(result) }
   claim if fails refusal { is_fair_refusal(scan, entries, refusal) }

@@ -1,5 +1,5 @@
 import ./fake_camera { Patch, Shot, runner }
-import ./fake_finish
+import ./fake_finish { Drawn }
 
 fn judge(shot: Shot, lanes: [Lane]) -> List<Standing> {
   resolve(scans.decode(shot.file()), lanes.map(lane => Entry { lane, athlete: "Runner {lane}" }))
@@ -49,6 +49,26 @@ test "uneven lanes on an uneven track are each judged by their own rows" (seed: 
       else panic("a lane is missing")
     expect run.crossing()?.column == drawn.column and run.crossing()?.time == drawn.time
     expect place == finish.place_of(drawn)
+  }
+}
+
+test "whichever lanes are named, a finisher has their true place or the race is refused" (
+  seed: u64,
+  is_named: [Bool; 6],
+) {
+  finish = fake_finish.of_seed(seed)
+  var named = List<Drawn>()
+  for at, drawn in finish.lanes {
+    if is_named[at] { named.push(drawn) }
+  }
+
+  entries = named.map(drawn => Entry { lane: drawn.lane, athlete: "Ann" })
+  standings = resolve(scans.decode(finish.recording.file()), entries) catch _ { return }
+  for drawn in named {
+    line = standings.first_where(line => line.run.entry.lane == drawn.lane) else panic("no line")
+    expect line.place == finish.place_of(drawn)
+    if drawn.time is none { continue }
+    expect finish.lanes.all(other => other.time != drawn.time or named.has(other))
   }
 }
 

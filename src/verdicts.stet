@@ -46,17 +46,19 @@ spec fn asks_for_hand(fields: multipart.Fields) -> Bool {
 }
 
 // Whether the file is a scan of this race, and each line is what it shows in that lane, in good
-// light. If it's to be read by hand, each line is unread instead.
+// light, with no rival left out. If it's to be read by hand, each line is unread instead.
 spec fn is_shown_by(file: [u8], number: RaceNumber, by_hand: Bool, standings: [Standing]) -> Bool {
   opaque
 
-  scans.decode(file) returns scan and scan.race == number and every standing in standings {
-    if by_hand {
-      standing.run.outcome is :unread
+  scans.decode(file) returns scan
+    and scan.race == number
+    and if by_hand {
+      every standing in standings { standing.run.outcome is :unread }
     } else {
-      judging.is_true_to(scan, standing.run) and not judging.is_timed_by_light(scan, standing.run)
+      judging.has_every_rival(scan, standings) and every standing in standings {
+        judging.is_true_to(scan, standing.run) and not judging.is_timed_by_light(scan, standing.run)
+      }
     }
-  }
 }
 
 spec fn is_result_of(form: multipart.Form, number: RaceNumber, standings: [Standing]) -> Bool {
