@@ -32,8 +32,10 @@ The rules win, so both are refused.
     back is such a ruling. A refused ruling changes nothing.
 11. Every time is that of a column of the race's scan. Nobody can type one in.
 12. No ruling leaves a lane unread, since half a result may show a false winner.
+13. The camera's reading places nobody who was beaten or tied by the first torso in an unnamed lane,
+    unless the scan cuts that torso off.
 
-Rules 1 to 4 hold in every revision. Rules 1, 3 and 5 hold within the limits of the torso rule,
+Rules 1 to 4 hold in every revision. Rules 1, 3, 5 and 13 hold within the limits of the torso rule,
 which README.md gives. Where an official chose the column, rules 1 and 3 go by that column.
 
 ## Other rules
@@ -45,8 +47,11 @@ which README.md gives. Where an official chose the column, rules 1 and 3 go by t
 - Unless it's to be read by hand, an upload is refused if its scan has no rows for a named lane, or
   cuts off a torso in one. That's when it starts with anything as wide as a torso on the line, even
   a flash, or ends less than a hundredth of a second into what may be the lane's first torso.
-- A scan that misses a torso altogether gives "did not finish". A torso in a lane that isn't named
-  is ignored.
+- A scan that misses a torso altogether gives "did not finish".
+- A named lane that doesn't finish has no time to beat, so if none finishes, every unnamed lane is
+  ignored.
+- An upload that isn't a repeat is judged before it's compared with a stored race. So it gets any
+  422, including `unnamed_lane`, before 409.
 - A dead heat uses up the next place, as in 1, 1, 3. Those who tie are listed by lane, and so are
   all who have no time, whatever their status.
 - The race number in the form has to match the one in the scan.

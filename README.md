@@ -90,9 +90,9 @@ The **history** is `{"revisions": [...]}`. Each has `revision`, `at`, `official`
 
 ## Reading by hand
 An upload with the field `read=by_hand` is stored without being judged, so it never gets
-`bad_light`, `cut_off` or `missing_lane`. Every lane is `unread` until one ruling gives them all an
-outcome. Use it for a race in bad light, or for one that finishes out of lanes, with hip numbers as
-its lanes.
+`bad_light`, `cut_off`, `missing_lane` or `unnamed_lane`. Every lane is `unread` until one ruling
+gives them all an outcome. Use it for a race in bad light, or for one that finishes out of lanes,
+with hip numbers as its lanes.
 
 ## An official who has left
     REMOVE_OFFICIAL=kim tmp/main
@@ -121,14 +121,28 @@ send the race again:
 - If a flash ended before the first torso arrived, send just the columns after it, with their start
   time.
 - If the light runs into a torso, send another camera's scan, or send this one with `read=by_hand`.
-  Don't leave that lane out to get the rest accepted, since the page may then show a false winner.
+  Don't leave that lane out to get the rest accepted, which gets `unnamed_lane` if it beat anyone.
 
 Light on less of the line can still be mistimed, with no warning. And athletes who really do cover
 three quarters of the lanes' rows are refused too, which is likelier in a scan with few lanes.
 
+## A lane that's left out
+If a lane of the scan isn't in the form, and its first torso has a raw time no later than some named
+lane's, the upload gets 422 `unnamed_lane`. The message names the lowest such lane. That torso is
+found as in a named lane, whatever the light, and any other 422 comes first. Nothing is stored, so
+the station can send the race again:
+- If it was an athlete, add their lane to the form.
+- If it wasn't, as with light or someone who walked across, send the form with `read=by_hand`, and
+  have an official read the picture. Or if it had gone before the first torso arrived, send just the
+  columns after it, with their start time.
+
 ## Limits
 - **A race keeps its first scan,** and no lane can be removed. A ruling can't give a time outside
   that scan, and a lane that was named by mistake can only be renamed or given a status.
+- **A lane that's left out isn't always noticed.** It's ignored if its torso is behind every named
+  finisher's, or the camera sees none there. It's also ignored if the scan cuts off a torso in it,
+  even the winner's. That's when the scan starts with anything as wide as a torso in that lane, or
+  ends less than a hundredth of a second into its first torso. A ruling can add the lane.
 - **A lane has one athlete,** to whom the camera gives the first torso in it. So unless they're read
   by hand, races have to finish in lanes, and a scan should cover just the finish, and no earlier
   lap.
@@ -167,12 +181,15 @@ authors say, and that the store reads back what it saved.
   lane its time.
 - It gives a lane no time, and no "did not finish", if the start or the end of the scan may cut
   through that lane's first torso.
-- Judging refuses a race only for bad light, or for a lane that's named twice, missing or cut off.
+- It places nobody who was beaten or tied by a torso in an unnamed lane, unless the scan cuts off
+  that lane's first torso. A refusal for an unnamed lane is for the lowest such lane.
+- Judging refuses a race only for bad light, for such an unnamed lane, or for a lane that's named
+  twice, missing or cut off.
 
 **The upload and the store** (src/verdicts.stet, src/uploads.stet, src/state.stet)
 - A judged form has a line for each of its `lane` fields, with that lane and name, and no others.
-  Each line is what the form's file shows, or unread if the form says `read=by_hand`. The form and
-  the file name the same race.
+  Each line is what the form's file shows, with no such unnamed lane, or unread if the form says
+  `read=by_hand`. The form and the file name the same race.
 - An upload counts as a repeat only if it has the number, lanes, names, `read` and SHA-256 of a
   stored race's first upload.
 - Saving an upload stores its lines and its file under its race number, and touches no ruling. If the
@@ -222,9 +239,9 @@ authors say, and that the store reads back what it saved.
 - Reading a ruling's JSON, that it's saved with the caller's name, and that the name outlasts them.
 - That going back works while the scan is lost.
 - The picture: its range, its pixels and its PNG.
-- That data from the builds before rulings and before `back_to` opens. test/before_rulings and
-  test/before_going_back are folders that they wrote.
-- Each refusal's status, code and message.
+- That data from earlier builds opens, and keeps its results. test/before_rulings,
+  test/before_going_back and test/before_voiding are folders that they wrote.
+- Each refusal's status, code and message, and which of several comes first.
 - That results, rulings and scans survive crashes and disk faults, that results and scans survive a
   year's wait, and that the download is the uploaded file. That includes one that a repeat has put
   back, and that repeats leave just one copy on the disk.

@@ -7,7 +7,12 @@ import ./timing { Column }
 import ./torso
 
 // Why a race can't be judged from this upload.
-pub type Refusal = repeated(Lane) | not_in_scan(Lane) | cut_off(Lane) | bad_light(Column)
+pub type Refusal =
+  | repeated(Lane)
+  | not_in_scan(Lane)
+  | cut_off(Lane)
+  | bad_light(Column)
+  | unnamed(Lane)
 
 // Whether this is what the scan shows in the athlete's lane, and no torso that it cuts off could
 // change that.
@@ -76,6 +81,15 @@ spec fn is_doubtful(scan: Scan, entries: [Entry], column: Int) -> Bool {
   }
 }
 
+// Whether this lane isn't named, and a torso in it beat or tied a named lane's.
+spec fn is_left_out(scan: Scan, entries: [Entry], lane: Int) -> Bool {
+  (every entry in entries { entry.lane != lane }) and any band in scan.bands {
+    band.lane == lane and any entry in entries {
+      run_of(scan, entry) returns run and has_rival(scan, band, run)
+    }
+  }
+}
+
 spec fn is_fair_refusal(scan: Scan, entries: [Entry], refusal: Refusal) -> Bool {
   match refusal {
     :repeated(lane) => entries.count(entry => entry.lane == lane) > 1
@@ -83,12 +97,36 @@ spec fn is_fair_refusal(scan: Scan, entries: [Entry], refusal: Refusal) -> Bool 
       entries.any(entry => entry.lane == lane) and is_unclear(scan, lane)
     :bad_light(column) => is_doubtful(scan, entries, column)
       and every earlier in 0..column { not is_doubtful(scan, entries, earlier) }
+    :unnamed(lane) => is_left_out(scan, entries, lane)
+      and every lower in 1..lane { not is_left_out(scan, entries, lower) }
   }
 }
 
 fn refuse_repeated_lanes(entries: [Entry]) fails Refusal {
   for entry in entries {
     if entries.count(other => other.lane == entry.lane) > 1 { fail Refusal.repeated(entry.lane) }
+  }
+}
+
+// Whether these rows aren't a named lane's, and leaving them out would flatter a finisher.
+fn is_unnamed_rival(scan: Scan, band: Band, runs: [Run]) -> Bool {
+  require scan.bands.has(band)
+  claim result
+    == ((every run in runs { run.entry.lane != band.lane })
+      and any run in runs { has_rival(scan, band, run) })
+
+  if runs.any(run => run.entry.lane == band.lane) { return false }
+  :crossed(column) = torso.find(scan, band) else return false
+  time = scan.timebase.time_of(column)
+  runs.any(run => run.crossing() is some(crossing) and time <= crossing.time)
+}
+
+proof fn rivals_are_left_out(scan: Scan, entries: [Entry], runs: [Run]) {
+  require runs.size == entries.size
+  require every at, run in runs { run_of(scan, entries[at]) returns same and same == run }
+  claim every lane: Int {
+    is_left_out(scan, entries, lane)
+      == any band in scan.bands { band.lane == lane and is_unnamed_rival(scan, band, runs) }
   }
 }
 
@@ -128,6 +166,10 @@ pub fn resolve(scan: Scan, entries: [Entry]) -> List<Standing> fails Refusal {
   if columns.filter(column => torso.has_bad_light(scan, column)).min() is some(earliest) {
     fail Refusal.bad_light(earliest)
   }
+
+  proof rivals_are_left_out(scan, entries, runs)
+  rivals = scan.bands.filter(band => is_unnamed_rival(scan, band, runs))
+  if rivals.map(band => band.lane).min() is some(lowest) { fail Refusal.unnamed(lowest) }
 
   standings = ranking.rank(runs)
   proof permutation_map(standings.map(standing => standing.run), runs, run => run.entry)

@@ -12,9 +12,12 @@ test "a lane that's named twice, isn't in the scan or is cut off refuses the rac
   expect judge(shot, [1, 2]) fails :cut_off(2)
 }
 
-test "someone in a lane that isn't named takes nobody's place" {
-  [standing] = judge(Shot { patches: runner(1, 200) + runner(2, 100) }, [1]) else panic("one lane")
+test "someone in a lane that isn't named is ignored only if they're behind every finisher" {
+  shot = Shot { patches: runner(1, 200) + runner(2, 300) }
+  [standing] = judge(shot, [1]) else panic("one lane")
   expect standing.place == 1 and standing.run.crossing() == Crossing { column: 200, time: 9_600 }
+  expect judge(shot, [2]) fails :unnamed(1)
+  expect judge(shot, [3, 4]).all(line => line.run.outcome is :did_not_finish)
 }
 
 // The range is small, so that ties are common.
@@ -63,7 +66,17 @@ test "whichever lanes are named, a finisher has their true place or the race is 
   }
 
   entries = named.map(drawn => Entry { lane: drawn.lane, athlete: "Ann" })
-  standings = resolve(scans.decode(finish.recording.file()), entries) catch _ { return }
+  scan = scans.decode(finish.recording.file())
+  slowest = named.filter_map(drawn => drawn.time).max() else -1
+  rivals = finish.lanes.filter(
+    drawn => not named.has(drawn) and drawn.time is some(time) and time <= slowest
+  )
+  if rivals.map(drawn => drawn.lane).min() is some(lowest) {
+    expect resolve(scan, entries) fails :unnamed(lane) and lane == lowest
+    return
+  }
+
+  standings = resolve(scan, entries)
   for drawn in named {
     line = standings.first_where(line => line.run.entry.lane == drawn.lane) else panic("no line")
     expect line.place == finish.place_of(drawn)
@@ -93,18 +106,26 @@ test "a scan with any part of a torso gives its true column, or is refused" (see
   }
 }
 
-test "in any light, a race is judged unless a named lane's column hides the track" (
+test "in any light, a race is judged unless a named lane's column hides the track or has a rival" (
   seed: u64,
   light: u64,
 ) {
   recording = fake_finish.with_light(fake_finish.of_seed(seed), light)
   scan = scans.decode(recording.file())
-  named = scan.bands[each(0..scan.bands.size)..]
-  entries = named.map(band => Entry { lane: band.lane, athlete: "Ann" })
-  columns = entries.filter_map(entry => run_of(scan, entry).crossing()?.column)
+  all = scan.bands.map(band => Entry { lane: band.lane, athlete: "Ann" })
+  left_out = each(0..all.size)
+  entries = all[left_out..]
+  crossings = entries.filter_map(entry => run_of(scan, entry).crossing())
+  columns = crossings.map(crossing => crossing.column)
+  rivals = all[..left_out].filter(entry => {
+    run_of(scan, entry).crossing() is some(own) and crossings.any(other => own.time <= other.time)
+  })
+
   if columns.sorted().first_where(column => fake_finish.hides_track(recording, column))
       is some(earliest) {
     expect resolve(scan, entries) fails :bad_light(named_column) and named_column == earliest
+  } else if rivals.map(entry => entry.lane).min() is some(lowest) {
+    expect resolve(scan, entries) fails :unnamed(lane) and lane == lowest
   } else {
     expect resolve(scan, entries).filter_map(line => line.run.crossing()?.column).sorted()
       == columns.sorted()

@@ -328,11 +328,11 @@ test "a malformed form is refused, and its field is named" with scenarios {
 test "a form may use the last race number, spaces, and any name up to 400 bytes" with scenarios {
   with_server(() => {
     longest = "é".repeat(200)
-    lanes: List<Text> = [" 1 : Ann: the Elder ", "02:{longest}"]
+    lanes: List<Text> = [" 1 : Ann: the Elder ", "02:{longest}", "4:Di"]
     reply = upload(camera(), " 65535 ", lanes, final(65_535).file())
-    expect reply.status() == 201 and reply.int_at("results.size") == 2
+    expect reply.status() == 201 and reply.int_at("results.size") == 3
     expect reply.text_at("results.0.athlete") == longest
-    expect reply.text_at("results.1.athlete") == "Ann: the Elder"
+    expect reply.text_at("results.2.athlete") == "Ann: the Elder"
   })
 }
 
@@ -418,7 +418,6 @@ test "a flash of light is refused only if it would give a named lane its time" w
     flashed = Shot { ..clean, patches: clean.patches + light(110, 10, 255) }
     expect blames_light(upload_shot(station, flashed), 110)
     expect blames_light(upload_shot(station, flashed, ["2:Bo"]), 110)
-    expect is_accepted(upload_shot(station, flashed, ["8:Hal"]), ["9.790"])
 
     patches = clean.patches + light(50, 10, 255) + light(300, 100, 255)
     expect is_accepted(upload_shot(station, Shot { ..clean_race(2), patches }), clean_times)
@@ -537,7 +536,7 @@ test "when two uploads compete for a race, just one becomes its result" with sce
     (station, file) = (camera(), final(1).file())
     replies = simulate(
       only: [],
-      () => tasks.map_index(2, i => upload(station, "1", ["1:Runner {i}"], file)),
+      () => tasks.map_index(2, i => upload(station, "1", ["1:Runner {i}"] + finalists[1..], file)),
     )
     expect replies.map(reply => reply.status()).sorted() == [201, 409]
     stored = anonymous().get("/races/1")
@@ -859,7 +858,7 @@ test "the page shows places, times, close finishes and who didn't finish" with s
     expect anonymous().get("/").contains("No results yet.")
     station = camera()
     _ = upload_final(station, 1)
-    _ = upload(station, "2", ["1:<b>Eve</b>"], final(2).file())
+    _ = upload_shot(station, Shot { ..final(2), patches: runner(1, 179) }, ["1:<b>Eve</b>"])
 
     shown = anonymous().get("/").body.replace("</td><td>", "|")
     expect shown.contains("=1|2|Bo Ek|9.79|(9.784)<")
@@ -1000,8 +999,8 @@ test "a picture's pixels are the scan's" (seed: u64, start: u8, extra: u8) with 
   (columns, height) = (Int(recording.columns), recording.background.size)
   from = start % columns
   with_server(() => {
-    lane = "{recording.strips[0].lane}:Ann"
-    expect upload(camera(), "{recording.race}", [lane], recording.file()).status() == 201
+    lanes = recording.strips.map(strip => "{strip.lane}:Ann")
+    expect upload(camera(), "{recording.race}", lanes, recording.file()).status() == 201
     reply = picture(official(), "from={from}&to={from + extra}", recording.race)
     expect fake_viewer.rows_of(reply.bytes()) == List.filled_by(height, y => {
       List.filled_by(
@@ -1128,7 +1127,7 @@ test "a ruling gives a new revision, and the next has to quote it" with scenario
 test "a ruling adds and renames lanes, and a repeat is still compared with the upload"
     with scenarios {
   with_server(() => {
-    (judge, station, clean) = (official(), camera(), clean_race(1))
+    (judge, station, clean) = (official(), camera(), clean_race(1).with_torso(1, none))
     _ = upload_shot(station, clean, all_eight[1..])
     items = `{"lane": 1, "athlete": "Ann Lee", "column": 110}, {"lane": 2, "athlete": "Bo Eklund"},`
       + `{"lane": 8, "status": "did_not_start"}`
@@ -1547,7 +1546,7 @@ test "a race that's read by hand goes back without its scan, but never to being 
 test "going back can't remove a lane that a ruling added" with scenarios {
   with_server(() => {
     judge = official()
-    _ = upload_shot(camera(), clean_race(1), all_eight[1..])
+    _ = upload_shot(camera(), clean_race(1).with_torso(1, none), all_eight[1..])
     added = rule(judge, 0, `{"lane": 1, "athlete": "Ann Lee", "column": 110}`)
     protested = rule(judge, 1, protest)
 

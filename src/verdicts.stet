@@ -208,5 +208,10 @@ fn error_for(refusal: Refusal) -> error.Error {
       "column {column} may be light, since it covers most of the lanes",
       code: "bad_light",
     )
+    :unnamed(lane) => error.new(
+      422,
+      "lane {lane} isn't in the form, but has a torso that beat or tied a named lane's",
+      code: "unnamed_lane",
+    )
   }
 }

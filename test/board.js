@@ -54,7 +54,7 @@ async function resolveRace() {
   scan.writeUInt32BE(zlib.crc32(scan.subarray(0, -4)), scan.length - 4);
   const form = new FormData();
   form.append("race", race);
-  form.append("lane", "1:Ann Lee");
+  for (const lane of ["1:Ann Lee", "2:Bo Ek", "4:Di Núñez"]) form.append("lane", lane);
   form.append("scan", new Blob([scan]), "race.scan");
   await post("/races", cameraKey, form);
   return race;
