@@ -1687,6 +1687,32 @@ test "a lane that was added by mistake can be voided, and going back restores it
   })
 }
 
+test "whichever lines are voided, the rest stand as if those had never run" (
+  seed: u64,
+  is_void: [Bool; 5],
+) with scenarios {
+  finish = fake_finish.of_seed(seed)
+  var voided: List<Int> = [finish.lanes[0].lane]
+  for at, drawn in finish.lanes[1..] {
+    if is_void[at] { voided.push(drawn.lane) }
+  }
+
+  rest = Finish { ..finish, lanes: finish.lanes.filter(drawn => not voided.has(drawn.lane)) }
+  in_order = rest.lanes.sorted_by(drawn => (drawn.time else Int.max_value(), drawn.lane))
+  with_server(() => {
+    (judge, race) = (official(), finish.recording.race)
+    lanes = finish.lanes.map(drawn => "{drawn.lane}:Runner {drawn.lane}")
+    first = upload(camera(), "{race}", lanes, finish.recording.file())
+    reply = rule(judge, 0, giving("void", voided), race)
+    expect reply.status() == 201
+    expect lines_in(reply).filter(line => not voided.has(line.lane))
+      == in_order.map(drawn => expected_line(rest, drawn))
+    expect sheet(reply).filter(line => line.ends_with("void"))
+      == voided.sorted().map(lane => "lane {lane} void")
+    expect history_of(judge, race).map(it => it.results) == [first, reply].map(lines_in)
+  })
+}
+
 const example_scan: [u8] = embed "../examples/race-1.scan"
 
 test "the README's example is the race that these tests upload" {
