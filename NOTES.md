@@ -1,15 +1,5 @@
 # Notes
 
-## Open questions
-The ticket lets a ruling go back to any earlier revision, but two kinds would break a rule below.
-The rules win, so both are refused.
-- **Should going back remove a lane that a later ruling added?** Rule 4 says that no lane is ever
-  removed, so it gets 422 `removed_lanes`. Keeping the lane wouldn't give that revision's results,
-  and could leave an overturned winner in first place. So once a ruling adds a lane, the revisions
-  before it can only be typed in again, with `lanes`.
-- **Should a race that's read by hand go back to revision 0?** Its lanes would be unread, against
-  rule 12, so it gets 422 `unread_lanes`.
-
 ## Rules that must always hold
 1. Nobody is given a time faster than they ran: an official time is the raw thousandths rounded up
    to the next hundredth, and never down.
@@ -17,7 +7,8 @@ The rules win, so both are refused.
 3. Nobody is placed behind someone slower. Equal hundredths go by their thousandths, and equal
    thousandths share the place.
 4. Every lane that the upload or a ruling named is in the result once: with a time, or as
-   disqualified, not starting, not finishing or unread. No lane is ever removed.
+   disqualified, not starting, not finishing, unread or void. No lane is ever removed, even by going
+   back, so one that was added by mistake is voided.
 5. The camera times an athlete when their torso reaches the line, and not an arm or a head.
 6. The camera's reading, its file and every accepted ruling, with who ruled, are never changed or
    lost, even after a crash or that official's removal. When an upload gets 200 or 201, its file can
@@ -31,9 +22,13 @@ The rules win, so both are refused.
 10. Only an official's ruling changes a result, and only one that quotes the current revision. Going
     back is such a ruling. A refused ruling changes nothing.
 11. Every time is that of a column of the race's scan. Nobody can type one in.
-12. No ruling leaves a lane unread, since half a result may show a false winner.
+12. No ruling leaves a lane unread, since half a result may show a false winner. So a race that's
+    read by hand can't go back to revision 0.
 13. The camera's reading places nobody who was beaten or tied by the first torso in an unnamed lane,
     unless the scan cuts that torso off.
+14. A void line has no time or place, and takes no place from anyone. Only a ruling makes one, and
+    that erases nothing from the history.
+15. Races and rulings that an earlier build stored keep their results.
 
 Rules 1 to 4 hold in every revision. Rules 1, 3, 5 and 13 hold within the limits of the torso rule,
 which README.md gives. Where an official chose the column, rules 1 and 3 go by that column.
@@ -64,8 +59,8 @@ which README.md gives. Where an official chose the column, rules 1 and 3 go by t
 - A ruling that leaves the result as it was still counts, and is a new revision.
 - A ruling with `back_to` makes the next revision, whose results are exactly those of the one that
   it names. It doesn't need the scan, and the race stays marked "Judges' ruling".
-- A disqualified athlete's column isn't remembered for them. To reinstate them, give it again, or go
-  back to a revision that has it.
+- A disqualified or voided athlete's column isn't remembered for them. To reinstate them, give it
+  again, or go back to a revision that has it.
 - A ruling with several faults gets the first of: 404, 400 for its JSON or a `back_to` that isn't
   below the quoted revision, 503 for a lost scan, 409, 400 for an incomplete new lane, `bad_column`,
   `unread_lanes` and `removed_lanes`.

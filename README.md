@@ -9,10 +9,13 @@ picture, and rule on any race.
 
 ## Running it
     stet build
-    OFFICIAL_NAME=judge OFFICIAL_PASSWORD='a long password' tmp/main
+    DATA=tmp/trial OFFICIAL_NAME=judge OFFICIAL_PASSWORD='a long password' tmp/main
 
 That adds the official's account, the first time. It listens on `HOST` and `PORT` (127.0.0.1:8080),
 and keeps one meet in the folder `DATA` (data). Open http://127.0.0.1:8080/ for the results page.
+
+Try the sample in a separate `DATA`, as here, and not in the meet's. A race keeps its number for
+good, so the meet's real race 1 would get 409.
 
 Log in, make a key with the `token` that comes back, and upload the sample race with the `key`:
 
@@ -23,8 +26,8 @@ Log in, make a key with the `token` that comes back, and upload the sample race 
       -F 'lane=1:Ann Lee' -F 'lane=2:Bo Ek' -F 'lane=3:Cy Orr' -F 'lane=4:Di Núñez'
 
 The reply's `results` has a line for each lane, in finishing order. If an athlete's `status` is
-`disqualified`, `did_not_start`, `did_not_finish` or `unread`, their place, times and column are
-null, and the page shows "DQ", "DNS", "DNF" or "Photo".
+`disqualified`, `did_not_start`, `did_not_finish`, `unread` or `void`, their place, times and column
+are null, and the page shows "DQ", "DNS", "DNF", "Photo" or "Void".
 
     {"place":1,"lane":2,"athlete":"Bo Ek","status":"finished","time":"9.79","raw_time":"9.784","dead_heat":true,"column":168}
 
@@ -47,8 +50,8 @@ and each ruling with a column, decodes the whole scan again. For the largest, th
 second and about 400 MB. They find the scan by looking through `DATA/blobs`, so they rely on the
 store's keeping each file's bytes there as they came.
 
-Back up `DATA` before you upgrade from a build that had no rulings, since that build can't open it
-afterward.
+Back up `DATA` before you upgrade. A build that had no rulings can't open it afterward, and one that
+had no `void` can't once a line has been voided.
 
 ## Rulings
 A **picture** has the columns `from` to `to`, both included and counting from 0, with `from` at the
@@ -61,10 +64,16 @@ A **ruling** quotes the result's `revision`, which is the count of its rulings s
       "reason": "Protest upheld", "lanes": [{"lane": 1, "status": "disqualified"}, {"lane": 3, "column": 120}]}'
 
 Each item gives an `athlete`, an outcome or both, and whatever isn't given stays. An outcome is a
-`column`, which gives the athlete that column's time, or a `status`: `disqualified`, `did_not_start`
-or `did_not_finish`. A new lane, from 1 to 255, needs both an athlete and an outcome. Places are
-then worked out again. The page marks the race "Judges' ruling", and it keeps its position and
+`column`, which gives the athlete that column's time, or a `status`: `disqualified`, `did_not_start`,
+`did_not_finish` or `void`. A new lane, from 1 to 255, needs both an athlete and an outcome. Places
+are then worked out again. The page marks the race "Judges' ruling", and it keeps its position and
 `resolved_at`.
+
+**`void`** means that the line doesn't count. Give it to a lane that was named or added by mistake.
+If the whole race shouldn't stand, as after a scan with the wrong clock or a trial upload, void
+every lane, and have the station send the right scan under an unused race number. That number has to
+be in the scan's header as well as in the form. The voided race keeps its number, its scan and its
+history.
 
 To **go back** to an earlier revision, send `back_to` in place of `lanes`:
 
@@ -137,8 +146,8 @@ the station can send the race again:
   columns after it, with their start time.
 
 ## Limits
-- **A race keeps its first scan,** and no lane can be removed. A ruling can't give a time outside
-  that scan, and a lane that was named by mistake can only be renamed or given a status.
+- **A race keeps its first scan and its number,** and no lane can be removed. A ruling can't give a
+  time outside that scan. What shouldn't have been entered can be voided, but stays on the page.
 - **A lane that's left out isn't always noticed.** It's ignored if its torso is behind every named
   finisher's, or the camera sees none there. It's also ignored if the scan cuts off a torso in it,
   even the winner's. That's when the scan starts with anything as wide as a torso in that lane, or
@@ -173,6 +182,7 @@ authors say, and that the store reads back what it saved.
 - A finisher's place is one more than the number who beat them, by hundredths and then thousandths.
   Two share a place exactly when their thousandths are equal. Nobody is listed above someone who
   beat them, those with no time have no place, and ties are listed by lane.
+- A void line has no time or place, and takes no place from anyone. The camera never gives one.
 - The camera's reading has each named lane exactly once. A lane's time is that of its first column
   that shows a torso, as NOTES.md defines one, and it has none only if no column does. That may not
   be the athlete's real torso: see Limits.

@@ -9,7 +9,7 @@ import ./timing { Timebase }
 pub type Name = Text
   where not it.trim().is_blank() and it.trim().size <= 400, "has to be a name of up to 400 bytes"
 
-pub type Status = disqualified | did_not_start | did_not_finish
+pub type Status = disqualified | did_not_start | did_not_finish | void
 
 // What a ruling says of one lane.
 pub data Item { lane: Lane, athlete: Name?, column: Int?, status: Status? }
@@ -62,6 +62,7 @@ spec fn obeys(run: Run, item: Item) -> Bool {
       (status, run.outcome) is (:disqualified, :disqualified)
         | (:did_not_start, :did_not_start)
         | (:did_not_finish, :did_not_finish)
+        | (:void, :void)
     }
 }
 
@@ -258,6 +259,7 @@ table outcome_of(status: Status) -> Outcome {
   :disqualified   => :disqualified
   :did_not_start  => :did_not_start
   :did_not_finish => :did_not_finish
+  :void           => :void
 }
 
 pub spec fn loses_no_lane(after: [Standing], before: [Standing]) -> Bool {

@@ -79,6 +79,7 @@ spec fn time_cell(line: LaneView) -> [u8] {
     :did_not_start => "DNS".bytes
     :did_not_finish => "DNF".bytes
     :unread => "Photo".bytes
+    :void => "Void".bytes
   }
 }
 
@@ -143,4 +144,5 @@ table mark_for(status: Status) -> Str {
   :did_not_start  => "DNS"
   :did_not_finish => "DNF"
   :unread         => "Photo"
+  :void           => "Void"
 }

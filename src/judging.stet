@@ -23,7 +23,7 @@ pub spec fn is_true_to(scan: Scan, run: Run) -> Bool {
         and torso.shows_torso(scan, band, column)
         and torso.is_clear_before(scan, band, column)
       :did_not_finish => torso.is_clear_before(scan, band, scan.columns)
-      :disqualified | :did_not_start | :unread => false
+      :disqualified | :did_not_start | :unread | :void => false
     }
   }
 }

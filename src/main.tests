@@ -1251,7 +1251,7 @@ test "a ruling that an earlier build stored reads as it did, and can be overturn
 // accepted, and a ruling that gives each of that build's statuses.
 const data_without_lane_1 = embed "../test/before_voiding/"
 
-test "a race that an earlier build stored without its winner stands, and can be repeated"
+test "a race that an earlier build stored without its winner stands, until it's ruled on"
     with scenarios {
   scenarios.run(main, autostart: false, settings: judge_settings, () => {
     for (name, contents) in data_without_lane_1 { write_file("data/{name}", contents) }
@@ -1265,6 +1265,12 @@ test "a race that an earlier build stored without its winner stands, and can be 
 
     again = upload_shot(camera(), clean_race(1), all_eight[1..])
     expect again.status() == 200 and again.body == stored.body
+
+    voided = rule(official(), 1, giving("void", [2]))
+    expect sheet(voided)[0] == "1 lane 3 9.77 9.765" and sheet(voided)[3] == "lane 2 void"
+    power_loss()
+    start([])
+    expect anonymous().get("/races/1").body == voided.body
   })
 }
 

@@ -14,8 +14,14 @@ pub data Entry { lane: Lane, athlete: Athlete }
 // Where in the scan a torso reached the line, and the raw time of that column.
 pub data Crossing { column: Column, time: Thousandths }
 
-// A lane is `unread` until an official has read it from the picture.
-pub type Outcome = finished(Crossing) | disqualified | did_not_start | did_not_finish | unread
+// A lane is `unread` until an official has read it from the picture. A `void` line doesn't count.
+pub type Outcome =
+  | finished(Crossing)
+  | disqualified
+  | did_not_start
+  | did_not_finish
+  | unread
+  | void
 
 pub data Run { entry: Entry, outcome: Outcome }
 
@@ -156,6 +162,23 @@ pub proof fn places_follow_times(standings: [Standing]) {
           (x.time < y.time) == (p < q) and (x.time == y.time) == (p == q)
         }
       }
+    }
+  }
+}
+
+// A void line has no time or place, and a finisher's place counts only the other lines.
+pub proof fn void_lines_take_no_place(standings: [Standing]) {
+  require is_ranked(standings)
+  claim every line in standings {
+    if line.run.outcome is :void { line.place is none and line.run.crossing() is none }
+  }
+
+  claim every line in standings {
+    if line.place is some(place) {
+      place
+        == 1 + standings
+          .map(other => other.run)
+          .count(run => run.outcome is not :void and beats(run, line.run))
     }
   }
 }

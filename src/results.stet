@@ -11,7 +11,7 @@ import ./timing
 
 pub fn add_routes(edit router: http.Router<Text>) { router.read("GET /races/:number", show) }
 
-pub type Status = finished | disqualified | did_not_start | did_not_finish | unread
+pub type Status = finished | disqualified | did_not_start | did_not_finish | unread | void
 
 table status_of(outcome: Outcome) -> Status {
   :finished(_)    => :finished
@@ -19,6 +19,7 @@ table status_of(outcome: Outcome) -> Status {
   :did_not_start  => :did_not_start
   :did_not_finish => :did_not_finish
   :unread         => :unread
+  :void           => :void
 }
 
 // `column` is where to look in the scan, if there's a protest.
@@ -62,6 +63,7 @@ pub spec fn is_line_of(line: LaneView, standing: Standing, all: [Standing]) -> B
           | (:did_not_start, :did_not_start)
           | (:did_not_finish, :did_not_finish)
           | (:unread, :unread)
+          | (:void, :void)
       else => false
     }
 }
