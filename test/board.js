@@ -37,6 +37,11 @@ async function startServer() {
   await once(server.stdout, "data", { signal: AbortSignal.timeout(60_000) });
 }
 
+async function killServer() {
+  server.kill("SIGKILL");
+  await once(server, "exit");
+}
+
 async function post(route, token, body) {
   const headers = { connection: "close" };
   if (token) headers.authorization = `Bearer ${token}`;
@@ -58,6 +63,12 @@ async function resolveRace() {
   form.append("scan", new Blob([scan]), "race.scan");
   await post("/races", cameraKey, form);
   return race;
+}
+
+function disqualifyLane1(race) {
+  const lanes = [{ lane: 1, status: "disqualified" }];
+  const ruling = JSON.stringify({ revision: 0, reason: "False start", lanes });
+  return post(`/races/${race}/rulings`, officialToken, ruling);
 }
 
 // ## A stand-in for the browser
@@ -143,13 +154,18 @@ class Screen {
   timers = [];
   streams = [];
   streamErrors = 0;
+  readsStarted = 0;
   readsEnded = 0;
+  readsInFlight = 0; // These wait for the real network, and not for the screen's clock.
   isDeaf = false; // Its event streams stay open, but carry nothing.
   closing = new AbortController();
 
   // Each fault handles one request in turn, and is given a function that really sends it.
   readFaults = [];
   streamFaults = [];
+
+  // What happens to every read: a `fault`, and the `delay` of its reply or `bodyDelay` of its body.
+  network = {};
 
   // Loads the page, and runs the script that it names.
   async open(address = "/") {
@@ -162,7 +178,8 @@ class Screen {
     vm.runInNewContext(await script.text(), {
       document: this.page,
       location: { href: this.address },
-      fetch: (to) => this.read(to),
+      fetch: (to, options) => this.read(to, options.signal),
+      AbortController,
       setTimeout: (action, ms) => this.addTimer(action, ms),
       setInterval: (action, ms) => this.addTimer(action, ms, ms),
       DOMParser: class {
@@ -183,15 +200,36 @@ class Screen {
     return faults.length > 0 ? faults.shift()(send) : send();
   }
 
-  // The whole body is here when this returns, so the script is done with it before `until` looks.
-  async read(to) {
+  // Unless it's delayed, the whole body is here when this returns, so the script is done with it
+  // before `until` looks.
+  async read(to, signal) {
+    const { fault, delay, bodyDelay } = this.network;
+    this.readsStarted += 1;
     try {
-      const response = await this.send(to, this.readFaults);
-      const body = await response.text();
-      return { ok: response.ok, status: response.status, text: async () => body };
+      await this.sleep(delay, signal);
+      const { ok, status, body } = await this.receive(to, fault ? [fault] : this.readFaults);
+      return { ok, status, text: () => this.sleep(bodyDelay, signal).then(() => body) };
     } finally {
       this.readsEnded += 1;
     }
+  }
+
+  async receive(to, faults) {
+    this.readsInFlight += 1;
+    try {
+      const response = await this.send(to, faults);
+      return { ok: response.ok, status: response.status, body: await response.text() };
+    } finally {
+      this.readsInFlight -= 1;
+    }
+  }
+
+  async sleep(ms, signal) {
+    if (!ms) return;
+    await new Promise((resolve, reject) => {
+      this.addTimer(resolve, ms);
+      signal?.addEventListener("abort", () => reject(signal.reason));
+    });
   }
 
   addTimer(action, ms, period = Infinity) {
@@ -205,6 +243,19 @@ class Screen {
       timer.action();
     }
   }
+
+  // Moves the clock a second at a time, and calls `check` once each second's reads are done.
+  async pass(seconds, check = () => {}) {
+    for (let count = 0; count < seconds; count++) {
+      this.moveClock(1_000);
+      await new Promise(setImmediate);
+      await until("the reads are done", () => this.readsInFlight === 0);
+      check();
+    }
+  }
+
+  results = () => this.page.querySelector("main").markup;
+  hasSign = () => this.page.html.includes("Out of date");
 
   races() {
     return [...this.page.html.matchAll(/<caption>Race (\d+)</g)].map((match) => Number(match[1]));
@@ -235,6 +286,41 @@ async function survivesBadRead(screen, fault) {
   await screen.untilShows(race);
 }
 
+const outages = {
+  errors: { fault: reply(503, "") },
+  signIn: { fault: reply(200, "<main><h1>Sign in to the stadium's Wi-Fi</h1></main>") },
+  refused: { fault: () => Promise.reject(new TypeError("fetch failed")) },
+  silence: { delay: Infinity },
+  stalledBody: { bodyDelay: Infinity },
+};
+
+// The outage starts just after a good read, and only the page's own reads can notice its end.
+async function warnsOfOutage(screen, begin, end) {
+  const race = await resolveRace();
+  await openAndSettle(screen);
+  screen.isDeaf = true;
+  await screen.pass(600, () => assert.ok(!screen.hasSign(), "an idle page has the sign"));
+  const before = screen.results();
+
+  await begin();
+  await screen.pass(90);
+  assert.ok(/Out of date.*<caption>/s.test(screen.page.html), "there's no sign above the results");
+  await screen.pass(300, () => assert.ok(screen.hasSign(), "the sign has gone"));
+  assert.equal(screen.results(), before);
+
+  // A browser has six connections to a server, so reads that hang would soon block the rest.
+  assert.ok(screen.readsStarted - screen.readsEnded < 5, "reads are piling up");
+
+  await end();
+  await disqualifyLane1(race);
+  await screen.pass(40);
+  assert.match(screen.results().split("</table>")[0], />DQ</);
+  assert.ok(!screen.hasSign(), "the sign has stayed");
+}
+
+const warnsOf = (outage) => (screen) =>
+  warnsOfOutage(screen, () => (screen.network = outage), () => (screen.network = {}));
+
 // These run in order on one server, so each starts with the races of those before it.
 const tests = {
   async "each race is shown as soon as it's resolved"(screen) {
@@ -256,9 +342,7 @@ const tests = {
     const race = await resolveRace();
     await openAndSettle(screen);
     const before = screen.races();
-    const lanes = [{ lane: 1, status: "disqualified" }];
-    const ruling = JSON.stringify({ revision: 0, reason: "False start", lanes });
-    await post(`/races/${race}/rulings`, officialToken, ruling);
+    await disqualifyLane1(race);
     await until("the ruling is shown", () => /Judges' ruling.*>DQ</s.test(screen.page.html));
     assert.deepEqual(screen.races(), before);
   },
@@ -336,8 +420,7 @@ const tests = {
 
   async "a screen outlasts a restart, with just one stream"(screen) {
     await openAndSettle(screen);
-    server.kill("SIGKILL");
-    await once(server, "exit");
+    await killServer();
     await until("the stream breaks", () => screen.streamErrors === 1);
     await startServer();
     const race = await resolveRace();
@@ -346,6 +429,14 @@ const tests = {
     await screen.untilShows(await resolveRace());
     assert.equal(screen.streams.length, 1);
   },
+
+  "a screen says that it's out of date while the server is down": (screen) =>
+    warnsOfOutage(screen, killServer, startServer),
+
+  "so it does while its reads get 503": warnsOf(outages.errors),
+  "so it does while they get a sign-in page": warnsOf(outages.signIn),
+  "so it does while they get no answer": warnsOf(outages.silence),
+  "so it does while their answers never end": warnsOf(outages.stalledBody),
 };
 
 async function main() {
