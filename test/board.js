@@ -154,7 +154,7 @@ class Screen {
   timers = [];
   streams = [];
   streamErrors = 0;
-  readsStarted = 0;
+  reads = []; // When each one began, and the `network` that it met.
   readsEnded = 0;
   readsInFlight = 0; // These wait for the real network, and not for the screen's clock.
   isDeaf = false; // Its event streams stay open, but carry nothing.
@@ -204,7 +204,7 @@ class Screen {
   // before `until` looks.
   async read(to, signal) {
     const { fault, delay, bodyDelay } = this.network;
-    this.readsStarted += 1;
+    this.reads.push({ began: this.now, ...this.network });
     try {
       await this.sleep(delay, signal);
       const { ok, status, body } = await this.receive(to, fault ? [fault] : this.readFaults);
@@ -248,10 +248,14 @@ class Screen {
   async pass(seconds, check = () => {}) {
     for (let count = 0; count < seconds; count++) {
       this.moveClock(1_000);
-      await new Promise(setImmediate);
-      await until("the reads are done", () => this.readsInFlight === 0);
+      await this.settle();
       check();
     }
+  }
+
+  async settle() {
+    await new Promise(setImmediate);
+    await until("the reads are done", () => this.readsInFlight === 0);
   }
 
   results = () => this.page.querySelector("main").markup;
@@ -309,7 +313,7 @@ async function warnsOfOutage(screen, begin, end) {
   assert.equal(screen.results(), before);
 
   // A browser has six connections to a server, so reads that hang would soon block the rest.
-  assert.ok(screen.readsStarted - screen.readsEnded < 5, "reads are piling up");
+  assert.ok(screen.reads.length - screen.readsEnded < 5, "reads are piling up");
 
   await end();
   await disqualifyLane1(race);
@@ -320,6 +324,18 @@ async function warnsOfOutage(screen, begin, end) {
 
 const warnsOf = (outage) => (screen) =>
   warnsOfOutage(screen, () => (screen.network = outage), () => (screen.network = {}));
+
+// Says what the sign has to be, from what the network did to each read.
+function checkSign(screen) {
+  const takes = (read) => (read.delay ?? 0) + (read.bodyDelay ?? 0);
+  const isBad = (read) => read.fault !== undefined || takes(read) === Infinity;
+  const ends = screen.reads.map((read) => (isBad(read) ? Infinity : read.began + takes(read)));
+  const lastGood = Math.max(...ends.filter((end) => end <= screen.now));
+  if (screen.now - lastGood >= 90_000) assert.ok(screen.hasSign(), `no sign at ${screen.now}`);
+
+  const sinceNewestGood = screen.reads.slice(ends.findLastIndex((end) => end <= screen.now));
+  if (!sinceNewestGood.some(isBad)) assert.ok(!screen.hasSign(), `a false sign at ${screen.now}`);
+}
 
 // These run in order on one server, so each starts with the races of those before it.
 const tests = {
@@ -428,6 +444,22 @@ const tests = {
     await screen.untilShows(race);
     await screen.untilShows(await resolveRace());
     assert.equal(screen.streams.length, 1);
+  },
+
+  async "whatever the network does, old results have the sign, and fresh ones don't"(screen) {
+    await openAndSettle(screen);
+    const before = screen.results();
+    let seed = 1;
+    const below = (limit) => (seed = (seed * 48_271) % 2_147_483_647) % limit;
+    for (let spell = 0; spell < 400; spell++) {
+      const slow = [{ delay: 1_000 * below(51) }, { bodyDelay: 1_000 * below(51) }];
+      const networks = [{}, {}, ...slow, ...slow, ...Object.values(outages)];
+      screen.network = networks[below(networks.length)];
+      if (below(3) === 0) screen.streams[0].emit("changed");
+      await screen.settle();
+      await screen.pass(1 + below(150), () => checkSign(screen));
+      assert.equal(screen.results(), before);
+    }
   },
 
   "a screen says that it's out of date while the server is down": (screen) =>
