@@ -67,7 +67,8 @@ which README.md gives. Where an official chose the column, rules 1 and 3 go by t
 - A picture whose `from` is negative gets 400, since no such column could be at its left.
 - The page shows ten races at a time, latest first. It marks a dead heat with "=", and shows the
   thousandths where official times are equal.
-- An open page also reads the results every 30 seconds. If that fails, it keeps what it shows.
+- An open page also reads the results every 30 seconds. It shows "Out of date" as soon as one read
+  fails, unless a later one has already succeeded. A read has no answer if it takes 55 seconds.
 - One address may have 1,000 results pages listening for updates.
 - Nobody can sign up. Starting with another `OFFICIAL_NAME` adds another official. A camera's key
   works until it's revoked or its maker is removed, even if they change their password.

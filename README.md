@@ -103,6 +103,12 @@ An upload with the field `read=by_hand` is stored without being judged, so it ne
 gives them all an outcome. Use it for a race in bad light, or for one that finishes out of lanes,
 with hip numbers as its lanes.
 
+## A screen that has lost the server
+If an open page's reads get an error, someone else's page or no answer, it keeps its results and
+shows "Out of date" above them, within 90 seconds of its last good read. It keeps trying, and the
+sign goes at the next good read. A page that was opened before an upgrade runs the old script until
+it's reloaded.
+
 ## An official who has left
     REMOVE_OFFICIAL=kim tmp/main
 
@@ -259,8 +265,8 @@ authors say, and that the store reads back what it saved.
 - Which races the page picks, their order, and putting their tables into the page.
 - Who may use each route, that a removed official is shut out, and the server's events.
 - The page's script. test/board.js runs it against the built server, through failed, late and
-  foreign replies, refused and silent streams, and a restart. That test needs Node 20.15 or later on
-  the PATH as `nodejs`. It uses a stand-in for the browser, and nothing has run the page in a real
-  one.
+  foreign replies, refused and silent streams, and a restart, and checks when it shows "Out of
+  date". That test needs Node 20.15 or later on the PATH as `nodejs`. It uses a stand-in for the
+  browser, and nothing has run the page in a real one.
 
 To run it all, use `stet prove --thorough` and `stet test --thorough --scripts`.

@@ -50,6 +50,7 @@ fn show(_: Anyone, request: Request, position: Position) -> Response {
     {style}
     <script src="/board.js" defer></script>
     <h1>Results</h1>
+    <div id="sign" role="alert"></div>
     <main id="photo-finish-results">{tables}{link}</main>
     </html>
     """)

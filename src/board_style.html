@@ -10,6 +10,15 @@
   }
   h1, th { color: #9aa8bf; font-size: 0.7em; letter-spacing: 0.08em; text-transform: uppercase; }
   a, caption, td:first-child { color: #ffd24a; font-weight: 700; }
+  #sign:not(:empty) {
+    position: sticky;
+    top: 0;
+    padding: 0.3em;
+    background: #c62828;
+    font-size: 1.5em;
+    font-weight: 700;
+    text-align: center;
+  }
   table { width: 100%; margin-bottom: 1.5em; border-collapse: collapse; }
   caption { font-size: 1.5em; text-align: left; }
   caption small { margin-left: 0.5em; color: #f3f5f9; font-size: 0.55em; }

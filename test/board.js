@@ -89,7 +89,13 @@ class Page {
     const replaceWith = (node) => {
       this.html = this.html.replace(markup, () => node?.markup ?? String(node));
     };
-    return { markup, replaceWith };
+    return {
+      markup,
+      replaceWith,
+      set textContent(text) {
+        replaceWith({ markup: markup.replace(/>.*</s, `>${text}<`) });
+      },
+    };
   }
 }
 
@@ -260,6 +266,7 @@ class Screen {
 
   results = () => this.page.querySelector("main").markup;
   hasSign = () => this.page.html.includes("Out of date");
+  withoutSign = () => this.page.html.replace("Out of date", "");
 
   races() {
     return [...this.page.html.matchAll(/<caption>Race (\d+)</g)].map((match) => Number(match[1]));
@@ -285,7 +292,7 @@ async function survivesBadRead(screen, fault) {
   screen.readFaults.push(fault);
   const race = await resolveRace();
   await screen.untilRead(2);
-  assert.equal(screen.page.html, before);
+  assert.equal(screen.withoutSign(), before);
   screen.moveClock(30_000);
   await screen.untilShows(race);
 }
@@ -401,7 +408,7 @@ const tests = {
         screen.readFaults.push(reply(200, foreign));
         screen.moveClock(30_000);
         await screen.untilRead(reads + 1);
-        assert.ok(screen.page.html === before, `the screen took ${foreign}`);
+        assert.ok(screen.withoutSign() === before, `the screen took ${foreign}`);
       }
     }
 
@@ -472,10 +479,6 @@ const tests = {
 };
 
 async function main() {
-  // A browser only logs a failed read that the script doesn't catch. Anything else is a bug.
-  process.on("unhandledRejection", (error) => {
-    if (error.message !== "fetch failed" && error.name !== "AbortError") throw error;
-  });
   process.on("exit", () => server?.kill("SIGKILL"));
 
   await startServer();
