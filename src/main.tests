@@ -1150,6 +1150,41 @@ test "a ruling adds and renames lanes, and a repeat is still compared with the u
   })
 }
 
+// Returns the replies to a download, a picture and a ruling with a column, which all need the scan.
+fn uses_of_scan(judge: TestClient, race: Int) -> List<Reply> {
+  [
+    judge.get("/races/{race}/scan"),
+    picture(judge, "from=100&to=199", race),
+    rule(judge, 0, `{"lane": 3, "column": 120}`, race),
+  ]
+}
+
+fn says_lost(reply: Reply, race: Int) -> Bool {
+  reply.status() == 503
+    and reply.text_at("error") == "scan_lost"
+    and reply.text_at("message").contains("race {race} ")
+    and reply.text_at("message").contains("the station has to repeat the upload")
+}
+
+test "an official who needs a lost scan is told that the upload has to be repeated" with scenarios {
+  with_server(() => {
+    (judge, station, clean) = (official(), camera(), clean_race(12))
+    first = upload_shot(station, clean)
+    [path] = copies_of(12) else panic("there should be one copy")
+    contents = read_file_bytes(path) else panic("the file has gone")
+    if each(true, false) {
+      remove_file(path)
+    } else {
+      write_file(path, concat(["X", contents[1..]]))
+    }
+
+    for reply in uses_of_scan(judge, 12) { expect says_lost(reply, 12) }
+    expect anonymous().get("/races/12").body == first.body
+    expect upload_shot(station, clean).status() == 200
+    expect uses_of_scan(judge, 12).map(reply => reply.status()) == [200, 200, 201]
+  })
+}
+
 test "a ruling with no column doesn't need the scan" with scenarios {
   with_server(() => {
     _ = upload_shot(camera(), clean_race(1))
