@@ -1185,6 +1185,65 @@ test "an official who needs a lost scan is told that the upload has to be repeat
   })
 }
 
+type Mishap = damaged(Damage) | folder_deleted | file_unreadable | folder_unreadable
+
+test "whatever happens to a scan, the station is called for just if waiting can't help" (
+  race: u16,
+  mishap: Mishap,
+) with scenarios {
+  (number, other) = (max(race, 2), u16(1))
+  with_server(() => {
+    (judge, station) = (official(), camera())
+    for each_race in [number, other] { _ = upload_final(station, each_race) }
+    [path] = copies_of(number) else panic("there should be one copy")
+    folder = path.cut_last('/').0
+    match mishap {
+      :damaged(damage) => damage_scan(number, damage)
+      :folder_deleted => main_host().edit_disk(disk => {
+        disk.files.retain((name, _) => not name.starts_with(folder))
+        disk.folders.retain((name, _) => not name.starts_with(folder))
+      })
+      :file_unreadable => main_host().edit_disk(disk => disk.denied.push(path))
+      :folder_unreadable => main_host().edit_disk(disk => disk.denied += ["{folder}", path])
+    }
+
+    // Damage to just the store's own bytes, after the scan's, only stops the download.
+    is_whole = read_file_bytes(path)?.starts_with(final(number).file()) == true
+    for at, reply in uses_of_scan(judge, number) {
+      if mishap is :file_unreadable | :folder_unreadable {
+        expect reply.status() == 503 and reply.text_at("error") == "unavailable"
+      } else if is_whole and at > 0 {
+        expect reply.status() == [200, 200, 201][at]
+      } else {
+        expect says_lost(reply, number)
+      }
+    }
+
+    main_host().edit_disk(disk => disk.denied.clear())
+    if mishap is :damaged(_) | :folder_deleted {
+      expect upload_final(station, number).status() == 200
+    }
+
+    expect judge.get("/races/{number}/scan").bytes() == final(number).file()
+  })
+}
+
+test "whatever fails, a scan that's whole is never called lost" with scenarios {
+  set_time_limit(120s)
+  with_server(() => {
+    (judge, station) = (official(), camera())
+    _ = upload_final(station, 1)
+    simulate(() => {
+      _ = tasks.map_index(2, i => {
+        replies = if i == 0 { uses_of_scan(judge, 1) } else { [upload_final(station, 1)] }
+        for reply in replies {
+          if reply.end is :status(503) { expect reply.text_at("error") != "scan_lost" }
+        }
+      })
+    })
+  })
+}
+
 test "a ruling with no column doesn't need the scan" with scenarios {
   with_server(() => {
     _ = upload_shot(camera(), clean_race(1))
