@@ -51,8 +51,10 @@ which README.md gives. Where an official chose the column, rules 1 and 3 go by t
   all who have no time, whatever their status.
 - The race number in the form has to match the one in the scan.
 - A refused upload's file isn't kept. An accepted one is kept for good, with no quota but the disk.
-- If a kept scan is damaged or lost on the disk, its download gets 503, or is cut short if the
-  damage is far into the file.
+- If a kept scan is damaged or lost on the disk, its download gets 503 `scan_lost`, or is cut short
+  if the damage is far into the file.
+- A scan that the disk refuses to read may still be whole, so it gets a plain 503. So does a picture
+  or a ruling whose scan isn't found while any other kept file can't be read.
 - A form with an unknown field is refused. An athlete's name may be up to 400 bytes.
 - A ruling's names lose the spaces around them, as an upload's do. Its reason is kept as it was sent.
 - A null in a ruling gets 400, since it could mean either "leave this" or "clear this".

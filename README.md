@@ -92,7 +92,7 @@ to before a lane was added, or to revision 0 of a race that's read by hand.
 | 422 `bad_column` | A column is outside the scan |
 | 422 `unread_lanes` | A lane would be left unread |
 | 422 `removed_lanes` | Going back would remove a lane that a later ruling added |
-| 503 | The ruling has a column, and the scan is lost |
+| 503 `scan_lost` | The ruling has a column, and the scan is lost |
 
 The **history** is `{"revisions": [...]}`. Each has `revision`, `at`, `official`, `reason`, and
 `results` as they then stood. Revision 0 is the upload's, with a null official and reason.
@@ -119,12 +119,15 @@ can't add that name again, but it can add a new one, so the last official may be
 official has the name, the service says so on standard error and starts as usual.
 
 ## A lost scan
-If a race's kept file is deleted or damaged, have the station repeat the upload, with the same file,
-the same `read`, and the names and lanes that it first sent, whatever has been ruled since. That
-puts the file back before it answers 200 with the current result, and gets an error if it can't.
-Until then, its picture gets 503. The result, its `resolved_at` and its position on the page stay as
-they were. A repeat isn't judged again, so that also works for a race that today's rules would
-refuse. Any other upload for that race is refused, and restores nothing.
+If a race's kept file is deleted or damaged, its download, its picture and a ruling with a column
+get 503 `scan_lost`, and waiting won't help. A download is cut short instead if the damage is far
+into the file.
+
+Have the station repeat the upload, with the same file, the same `read`, and the names and lanes
+that it first sent, whatever has been ruled since. That puts the file back before it answers 200
+with the current result, and gets an error if it can't. The result, its `resolved_at` and its
+position on the page stay as they were. A repeat isn't judged again, so that also works for a race
+that today's rules would refuse. Any other upload for that race is refused, and restores nothing.
 
 ## Bad light
 A flash or a change of light can look like a torso. So if the column that would give a named lane
@@ -253,7 +256,7 @@ authors say, and that the store reads back what it saved.
   on plain and patchy tracks, and not on real ones. Limits, above, says what it gets wrong.
 - Splitting the request into a form, that a well-formed one is accepted, and that a repeat gets 200.
 - Reading a ruling's JSON, that it's saved with the caller's name, and that the name outlasts them.
-- That going back works while the scan is lost.
+- That going back works while the scan is lost, and telling a lost scan from one that can't be read.
 - The picture: its range, its pixels and its PNG.
 - That data from earlier builds opens, and keeps its results. test/before_rulings,
   test/before_going_back and test/before_voiding are folders that they wrote.

@@ -22,8 +22,11 @@ fn download(_: Staff<Text>, edit out: http.Stream, number: RaceNumber, request: 
   loop {
     scan = kept_scan(number)
     attachments.send(request, database.upload_folder(), scan, media_type, name, edit out) catch e {
+      if out.status() != 0 { fail e }  // The download has begun, and can only be cut short.
+
       // A repeat of the upload may have replaced this copy just before it was opened.
-      if out.status() == 0 and kept_scan(number) != scan { continue }
+      if kept_scan(number) != scan { continue }
+      if e.cause is :damaged { fail scan_lost(number) }  // A missing file has that cause too.
       fail e
     }
 
@@ -32,7 +35,7 @@ fn download(_: Staff<Text>, edit out: http.Stream, number: RaceNumber, request: 
 }
 
 // Decodes a race's kept scan, and returns what `look` makes of it. It fails with 404 if there's no
-// such race, and with 503 if its file is lost or damaged.
+// such race, and with 503 if its file is lost, damaged or can't be read.
 pub fn examine<T: Copy + Owned>(
   request: Request,
   number: RaceNumber,
@@ -50,17 +53,38 @@ fn read_scan(request: Request, number: RaceNumber) -> List<u8> {
   folder: Path = "{database.upload_folder().path}/blobs"
   loop {
     kept = kept_scan(number)
-    names = io.list_names(folder) catch _ { fail error.new(503, "the scans can't be listed") }
+    names = io.list_names(folder) catch e {
+      if e.reason is :missing { fail scan_lost(number) }
+      fail error.new(503, "the scans can't be listed")
+    }
+
+    var has_read_all = true
     for name in names {
-      // A file that can't be read may be another race's, or one that has just been freed.
-      file =
-        (read_if_race("{folder}/{name}", number, kept.blob.size) catch _ { none }) else continue
+      found = read_if_race("{folder}/{name}", number, kept.blob.size) catch e {
+        // The store has a folder here too, and frees files. Any other may be this race's scan.
+        if e.reason is not :is_folder | :missing { has_read_all = false }
+        none
+      }
+
+      file = found else continue
       if request.compute(() => codec.hex(sha256.sha256(file))) == kept.sha256 { return file }
     }
 
-    // Otherwise a repeat has replaced the copy meanwhile.
-    if kept_scan(number) == kept { fail error.new(503, "the scan of race {number} is lost") }
+    if kept_scan(number) != kept { continue }  // A repeat has replaced the copy meanwhile.
+    if has_read_all { fail scan_lost(number) }
+    fail error.new(503, "a file that may be the scan of race {number} can't be read")
   }
+}
+
+// A 503's own message is usually only logged, but an official has to know that waiting won't help.
+fn scan_lost(number: RaceNumber) -> error.Error {
+  error.with_public_reason(
+    error.new(
+      503,
+      "the scan of race {number} is missing or damaged, so the station has to repeat the upload",
+      code: "scan_lost",
+    )
+  )
 }
 
 // Returns a file's first `size` bytes, if it has that many and its header names this race.
