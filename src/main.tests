@@ -514,6 +514,37 @@ test "every other reason to refuse a race comes before an unnamed lane" with sce
   })
 }
 
+// Returns a text field as it's sent, after its boundary. Unlike a `Part`, it can have any bytes.
+fn raw_field(name: [u8], value: [u8]) -> List<u8> {
+  concat([`Content-Disposition: form-data; name="`, name, "\"\r\n\r\n", value])
+}
+
+// Uploads the clean race, with these parts in place of lane 1's.
+fn upload_raw(client: TestClient, parts: [List<u8>]) -> Reply {
+  header = "Content-Disposition: form-data; name=\"scan\"; filename=\"a\"\r\n\r\n"
+  others = [raw_field("race", "1"), concat([header, clean_race(1).file()])]
+  body = (parts + others + all_eight[1..].map(lane => raw_field("lane", lane))).flat_map(
+    part => concat(["--edge\r\n", part, "\r\n"])
+  )
+  client.with_header("content-type", "multipart/form-data; boundary=edge")
+    .call_with_bytes("POST", "/races", concat([body, "--edge--\r\n"]))
+}
+
+test "a name that isn't UTF-8 is refused in plain words" with scenarios {
+  with_server(() => {
+    station = camera()
+    refused = upload_raw(station, [raw_field("lane", concat(["1:Di N", [0xfa, 0xf1], "ez"]))])
+    expect names_field(refused, "lane")
+    expect refused.text_at("message") == "lane: the text has to be UTF-8"
+    expect anonymous().get("/races/1").status() == 404
+    expect count_files_containing("FINS") == 0
+
+    accepted = upload_raw(station, [raw_field("lane", "1:Di Núñez")])
+    expect is_accepted(accepted, clean_times)
+      and accepted.text_at("results.0.athlete") == "Di Núñez"
+  })
+}
+
 test "the same upload gets the first result, and a different one can't replace it" with scenarios {
   with_server(() => {
     station = camera()
