@@ -545,6 +545,58 @@ test "a name that isn't UTF-8 is refused in plain words" with scenarios {
   })
 }
 
+// Whether the words have something like "Reader.finish" in them.
+fn names_code(message: Str) -> Bool {
+  bytes = message.bytes
+  any at in 1..bytes.size - 1 {
+    bytes[at] == '.' and bytes[at - 1].is_letter() and bytes[at + 1].is_letter()
+  }
+}
+
+type FieldName = race | lane | read | other
+
+type OddPart =
+  | field(FieldName, value: List<u8>)
+  | in_charset(charset: List<u8>, value: List<u8>)
+  | long_header(size: u16)
+  | many(count: u16)
+  | junk(List<u8>)
+
+test "however a form is malformed, its refusal names none of the program's code" (odd: OddPart)
+    with scenarios {
+  parts: List<List<u8>> = match odd {
+    :field(name, value) => [raw_field(name.name, value)]
+    :in_charset(charset, value) => [
+      concat(["Content-Type: text/plain; charset=", charset, "\r\n", raw_field("lane", value)]),
+    ]
+    :long_header(size) => [concat(["X: {"x".repeat(size)}\r\n", raw_field("lane", "1:Ann")])]
+    :many(count) => List.filled(count, raw_field("lane", "1:Ann"))
+    :junk(bytes) => [bytes]
+  }
+
+  with_server(() => {
+    reply = upload_raw(camera(), parts)
+    if reply.status() == 201 { return }
+    expect reply.status() is 400 | 413 | 422 and not names_code(reply.text_at("message"))
+    if odd is :field(name, value) and value.utf8() is none {
+      expect names_field(reply, name.name) and reply.text_at("message").contains("UTF-8")
+    }
+  })
+}
+
+test "a form that's over the reader's limits is refused in plain words" with scenarios {
+  with_server(() => {
+    (parts, message) = each(
+      (List.filled(1_000, raw_field("lane", "1:Ann")), "the form has too many parts"),
+      (List.filled(1, raw_field("x".repeat(9_000), "")), "a part's headers are too large"),
+    )
+
+    reply = upload_raw(camera(), parts)
+    expect reply.status() == 413 and reply.text_at("error") == "too_large"
+    expect reply.text_at("message") == message
+  })
+}
+
 test "the same upload gets the first result, and a different one can't replace it" with scenarios {
   with_server(() => {
     station = camera()
