@@ -56,6 +56,8 @@ which README.md gives. Where an official chose the column, rules 1 and 3 go by t
 - A scan that the disk refuses to read may still be whole, so it gets a plain 503. So does a picture
   or a ruling whose scan isn't found while any other kept file can't be read.
 - A form with an unknown field is refused. An athlete's name may be up to 400 bytes.
+- A form's text has to be UTF-8, unless its part names ISO-8859-1 or US-ASCII as its charset. If it
+  isn't, the 400 names the field. No refusal of a form names the program's code.
 - A ruling's names lose the spaces around them, as an upload's do. Its reason is kept as it was sent.
 - A null in a ruling gets 400, since it could mean either "leave this" or "clear this".
 - A ruling that leaves the result as it was still counts, and is a new revision.

@@ -25,7 +25,26 @@ pub fn add_routes(edit router: http.Router<Text>) {
   router.with(options, group => group.write("POST /races", upload))
 }
 
-fn upload(camera: SignedIn<Text>, request: Request, form: multipart.Form) -> Response {
+fn upload(camera: SignedIn<Text>, request: Request, body: http.Later<multipart.Form>) -> Response {
+  form = body.read() catch e { fail in_plain_words(e) }
+  judge_and_keep(camera, request, form)
+}
+
+// Some of multipart's refusals end with advice for a programmer. Only that tells them apart.
+fn in_plain_words(refusal: error.Error) -> error.Error {
+  message = refusal.public_message()
+  if message.ends_with("(Reader.finish_as_bytes accepts any bytes)") {
+    error.with_field(error.bad_request("the text has to be UTF-8"), error.field_of(refusal))
+  } else if message.ends_with("(Reader.max_parts)") {
+    error.new(413, "the form has too many parts")
+  } else if message.ends_with("(Reader.max_header_bytes)") {
+    error.new(413, "a part's headers are too large")
+  } else {
+    refusal
+  }
+}
+
+fn judge_and_keep(camera: SignedIn<Text>, request: Request, form: multipart.Form) -> Response {
   claim before attachments.create_many(_, _, _, contents, _, _) {
     contents.size == 1 and form.files.size == 1 and contents[0] == form.files[0].content
   }
