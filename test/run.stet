@@ -1,7 +1,7 @@
 // Sends the built server the largest race that its limits allow, kills it, and checks that the
 // result and the scan were kept, also after a repeat. Then it asks for the largest picture, and
-// makes the largest ruling and a long history, and goes back over all of it. The environment has
-// the server in PROGRAM and its address in URL.
+// makes the largest ruling and a long history, goes back over all of it, and voids every lane. The
+// environment has the server in PROGRAM and its address in URL.
 import exec
 import json { Json }
 import multipart { Part }
@@ -54,14 +54,31 @@ fn largest_scan() -> List<u8> {
   shot.file_with(picture)
 }
 
-fn upload(camera: web.Client, file: [u8]) -> Result {
+// The form names the lanes from 1 to `named`.
+fn form_of(file: [u8], named: Int) -> multipart.EncodedForm {
   var assignments = List<Text>()
-  for lane in 1..=lanes { assignments.push("{lane}:{"a".repeat(400)}") }
+  for lane in 1..=named { assignments.push("{lane}:{"a".repeat(400)}") }
   var parts: List<Part> = [:field("race", "1"), :file("scan", "race.scan", "", file)]
   for assignment in assignments { parts.push(:field("lane", assignment)) }
-  form = multipart.encode(parts)
-  post = web.Request { method: "POST", body: :bytes(form.content_type, form.body), timeout: 120s }
-  json.decode<Result>(camera.request("/races", post).body)
+  multipart.encode(parts)
+}
+
+fn post_of(form: multipart.EncodedForm) -> web.Request {
+  web.Request { method: "POST", body: :bytes(form.content_type, form.body), timeout: 120s }
+}
+
+fn upload(camera: web.Client, file: [u8]) -> Result {
+  form = form_of(file, lanes)
+  json.decode<Result>(camera.request("/races", post_of(form)).body)
+}
+
+// Only the slowest lane is named, so all the rest are searched as unnamed ones.
+fn check_unnamed_lanes(camera: web.Client, file: [u8]) {
+  form = form_of(file, named: 1)
+  :response(reply) = camera.send("/races", post_of(form)) else panic("no reply")
+  if reply.status != 422 or not reply.body.contains("lane 2 isn't in the form") {
+    panic("the unnamed lanes weren't noticed")
+  }
 }
 
 fn is_kept(judge: web.Client, file: [u8]) -> Bool {
@@ -113,6 +130,16 @@ fn check_going_back(judge: web.Client, uploaded: Result) {
   }
 }
 
+fn check_voiding(judge: web.Client) {
+  items = List.filled_by(lanes, at => "\{\"lane\":{at + 1},\"status\":\"void\"\}")
+  body = "\{\"revision\":1001,\"reason\":\"Wrong clock\",\"lanes\":[{items.join(",")}]\}"
+  post = web.Request { method: "POST", body: :bytes("application/json", body), timeout: 120s }
+  _ = judge.request("/races/1/rulings", post)
+  if judge.request("/", web.Request {}).body.utf8()?.count("<td>Void</td>") != lanes {
+    panic("the page doesn't show every lane as void")
+  }
+}
+
 fn main() {
   url = settings.url("URL") else panic("URL isn't set")
   var server = start()
@@ -123,6 +150,7 @@ fn main() {
   camera.auth = web.bearer_from_secret(copy key.key, url)
 
   file = largest_scan()
+  check_unnamed_lanes(camera, file)
   result = upload(camera, file)
   if result.results.size != lanes { panic("a lane is missing") }
   if result.results[0].raw_time != "1:05.528" { panic("the winner's time is wrong") }
@@ -143,5 +171,6 @@ fn main() {
   check_largest_picture(judge)
   check_largest_rulings(judge)
   check_going_back(judge, result)
+  check_voiding(judge)
   if exec.stop(server, :term, 10s) is not :exited(0) { panic("the server didn't stop cleanly") }
 }
