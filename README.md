@@ -139,7 +139,7 @@ send the race again:
 - If a flash ended before the first torso arrived, send just the columns after it, with their start
   time.
 - If the light runs into a torso, send another camera's scan, or send this one with `read=by_hand`.
-  Don't leave that lane out to get the rest accepted, which gets `unnamed_lane` if it beat anyone.
+  Don't leave that lane out to get the rest accepted. If it beat anyone, that gets `unnamed_lane`.
 
 Light on less of the line can still be mistimed, with no warning. And athletes who really do cover
 three quarters of the lanes' rows are refused too, which is likelier in a scan with few lanes.
@@ -191,7 +191,7 @@ authors say, and that the store reads back what it saved.
 - A finisher's place is one more than the number who beat them, by hundredths and then thousandths.
   Two share a place exactly when their thousandths are equal. Nobody is listed above someone who
   beat them, those with no time have no place, and ties are listed by lane.
-- A void line has no time or place, and takes no place from anyone. The camera never gives one.
+- A void line has no time or place, and takes no place from anyone. The camera's reading has none.
 - The camera's reading has each named lane exactly once. A lane's time is that of its first column
   that shows a torso, as NOTES.md defines one, and it has none only if no column does. That may not
   be the athlete's real torso: see Limits.
@@ -201,7 +201,8 @@ authors say, and that the store reads back what it saved.
 - It gives a lane no time, and no "did not finish", if the start or the end of the scan may cut
   through that lane's first torso.
 - It places nobody who was beaten or tied by a torso in an unnamed lane, unless the scan cuts off
-  that lane's first torso. A refusal for an unnamed lane is for the lowest such lane.
+  that lane's first torso, in the wide sense that Limits gives. A refusal for an unnamed lane is for
+  the lowest such lane.
 - Judging refuses a race only for bad light, for such an unnamed lane, or for a lane that's named
   twice, missing or cut off.
 
