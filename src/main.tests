@@ -14,7 +14,7 @@ import server/scenarios {
 }
 import server/verbs { Verbs }
 import ./fake_camera { Patch, Shot, runner }
-import ./fake_finish { Drawn, Finish }
+import ./fake_finish { Finish }
 import ./fake_viewer
 import ./history { History }
 import ./ranking { Crossing, Entry, Run }
@@ -336,19 +336,19 @@ test "a form may use the last race number, spaces, and any name up to 400 bytes"
   })
 }
 
-fn is_refused(reply: Reply, code: Str) -> Bool {
-  reply.status() == 422 and reply.text_at("error") == code
+fn is_refused(reply: Reply, status: Int, code: Str) -> Bool {
+  reply.status() == status and reply.text_at("error") == code
 }
 
 test "a race that can't be judged is refused, and can be sent again" with scenarios {
   with_server(() => {
     (station, file) = (camera(), final(1).file())
     late_start = Shot { ..final(1), patches: runner(2, -5) }.file()
-    expect is_refused(upload(station, "1", finalists, file[..file.size - 1]), "bad_scan")
-    expect is_refused(upload(station, "1", finalists, final(2).file()), "wrong_race")
-    expect is_refused(upload(station, "1", ["1:Ann", "1:Bo"], file), "repeated_lane")
-    expect is_refused(upload(station, "1", ["1:Ann", "5:Bo"], file), "missing_lane")
-    expect is_refused(upload(station, "1", finalists, late_start), "cut_off")
+    expect is_refused(upload(station, "1", finalists, file[..file.size - 1]), 422, "bad_scan")
+    expect is_refused(upload(station, "1", finalists, final(2).file()), 422, "wrong_race")
+    expect is_refused(upload(station, "1", ["1:Ann", "1:Bo"], file), 422, "repeated_lane")
+    expect is_refused(upload(station, "1", ["1:Ann", "5:Bo"], file), 422, "missing_lane")
+    expect is_refused(upload(station, "1", finalists, late_start), 422, "cut_off")
     expect upload_final(station, 1).status() == 201
   })
 }
@@ -357,7 +357,7 @@ test "a scan that starts as the winner's torso leaves the line is refused" with 
   with_server(() => {
     station = camera()
     late_start = Shot { ..final(1), patches: runner(1, 179) + runner(2, -40) }.file()
-    expect is_refused(upload(station, "1", finalists, late_start), "cut_off")
+    expect is_refused(upload(station, "1", finalists, late_start), 422, "cut_off")
     expect upload_final(station, 1).text_at("results.0.athlete") == "Bo Ek"
   })
 }
@@ -386,6 +386,12 @@ fn light(column: Int, columns: Int, shade: u8) -> List<Patch> {
   List.filled_by(8, at => Patch { lane: at + 1, column, columns, row: 0, rows: 122, shade })
 }
 
+// The clean race as race 1, with a flash that runs into the winner's torso.
+const flashed = Shot { ..clean_race(1), patches: clean_race(1).patches + light(110, 10, 255) }
+
+// The clean race as race 1, with the track darker from column 50 on.
+const dimmed = Shot { ..clean_race(1), patches: light(50, 550, 110) + clean_race(1).patches }
+
 fn upload_shot(client: TestClient, shot: Shot, lanes: [Text] = all_eight) -> Reply {
   upload(client, "{shot.race}", lanes, shot.file())
 }
@@ -396,15 +402,15 @@ fn is_accepted(reply: Reply, raw_times: [Text]) -> Bool {
     and every at, time in raw_times { reply.text_at("results.{at}.raw_time") == time }
 }
 
-fn blames_light(reply: Reply, column: Int) -> Bool {
-  is_refused(reply, "bad_light") and reply.text_at("message").contains("column {column} ")
+// Whether this is a 422 whose message names what's at fault, such as "lane 3".
+fn blames(reply: Reply, code: Str, culprit: Str) -> Bool {
+  is_refused(reply, 422, code) and reply.text_at("message").contains("{culprit} ")
 }
 
 test "a change of light is refused, until the scan has the new background" with scenarios {
   with_server(() => {
     (station, clean) = (camera(), clean_race(1))
-    dimmed = Shot { ..clean, patches: light(50, 550, 110) + clean.patches }
-    expect blames_light(upload_shot(station, dimmed), 50)
+    expect blames(upload_shot(station, dimmed), "bad_light", "column 50")
     expect anonymous().get("/races/1").status() == 404
     expect count_files_containing("FINS") == 0
     expect is_accepted(upload_shot(station, Shot { ..clean, track: 110 }), clean_times)
@@ -415,9 +421,8 @@ test "a change of light is refused, until the scan has the new background" with 
 test "a flash of light is refused only if it would give a named lane its time" with scenarios {
   with_server(() => {
     (station, clean) = (camera(), clean_race(1))
-    flashed = Shot { ..clean, patches: clean.patches + light(110, 10, 255) }
-    expect blames_light(upload_shot(station, flashed), 110)
-    expect blames_light(upload_shot(station, flashed, ["2:Bo"]), 110)
+    expect blames(upload_shot(station, flashed), "bad_light", "column 110")
+    expect blames(upload_shot(station, flashed, ["2:Bo"]), "bad_light", "column 110")
 
     patches = clean.patches + light(50, 10, 255) + light(300, 100, 255)
     expect is_accepted(upload_shot(station, Shot { ..clean_race(2), patches }), clean_times)
@@ -438,23 +443,17 @@ test "torsos are taken for light once they cover three quarters of the lanes" wi
     station = camera()
     reply = upload_shot(station, abreast(1, wider: 3))
     expect is_accepted(reply, List.filled(8, "9.755"))
-    expect json.decode<RaceView>(reply.body).results.all(line => line.dead_heat and line.place == 1)
-    expect blames_light(upload_shot(station, abreast(2, wider: 4)), 110)
+    expect lines_in(reply).all(line => line.dead_heat and line.place == 1)
+    expect blames(upload_shot(station, abreast(2, wider: 4)), "bad_light", "column 110")
   })
-}
-
-fn blames_lane(reply: Reply, lane: Int) -> Bool {
-  is_refused(reply, "unnamed_lane") and reply.text_at("message").contains("lane {lane} ")
 }
 
 test "a form that leaves out a finisher is refused, and the full one is accepted" with scenarios {
   with_server(() => {
     (station, clean) = (camera(), clean_race(1))
-    expect blames_lane(upload_shot(station, clean, all_eight[1..]), 1)
-    expect blames_lane(
-      upload_shot(station, clean, all_eight[..2] + [all_eight[3]] + all_eight[5..]),
-      3,
-    )
+    expect blames(upload_shot(station, clean, all_eight[1..]), "unnamed_lane", "lane 1")
+    without_3_and_5 = all_eight[..2] + [all_eight[3]] + all_eight[5..]
+    expect blames(upload_shot(station, clean, without_3_and_5), "unnamed_lane", "lane 3")
     expect anonymous().get("/races/1").status() == 404
     expect count_files_containing("FINS") == 0
     expect is_accepted(upload_shot(station, clean), clean_times)
@@ -485,16 +484,15 @@ test "an unnamed lane is ignored if it's last, cut off or empty, but not if it t
     }
 
     tied = clean_race(9).with_torso(7, 169).with_torso(8, 170)
-    expect blames_lane(upload_shot(station, tied, seven), 8)
+    expect blames(upload_shot(station, tied, seven), "unnamed_lane", "lane 8")
   })
 }
 
 test "an unnamed lane's torso is found whatever the light" with scenarios {
   with_server(() => {
     (station, clean) = (camera(), clean_race(1))
-    flashed = Shot { ..clean, patches: clean.patches + light(110, 10, 255) }
-    expect blames_lane(upload_shot(station, flashed, all_eight[2..]), 1)
-    expect blames_lane(upload_shot(station, flashed, ["8:Hal"]), 1)
+    expect blames(upload_shot(station, flashed, all_eight[2..]), "unnamed_lane", "lane 1")
+    expect blames(upload_shot(station, flashed, ["8:Hal"]), "unnamed_lane", "lane 1")
 
     late_flash = Shot { ..clean, patches: clean.with_torso(1, none).patches + light(300, 100, 255) }
     reply = upload_shot(station, late_flash, all_eight[1..])
@@ -505,12 +503,11 @@ test "an unnamed lane's torso is found whatever the light" with scenarios {
 test "every other reason to refuse a race comes before an unnamed lane" with scenarios {
   with_server(() => {
     (station, clean, seven) = (camera(), clean_race(1), all_eight[1..])
-    expect is_refused(upload(station, "2", seven, clean.file()), "wrong_race")
-    expect is_refused(upload_shot(station, clean, seven + ["2:Bo"]), "repeated_lane")
-    expect is_refused(upload_shot(station, clean, seven + ["9:Ida"]), "missing_lane")
-    expect is_refused(upload_shot(station, clean.with_torso(8, 0), seven), "cut_off")
-    flashed = Shot { ..clean, patches: clean.patches + light(110, 10, 255) }
-    expect blames_light(upload_shot(station, flashed, seven), 110)
+    expect is_refused(upload(station, "2", seven, clean.file()), 422, "wrong_race")
+    expect is_refused(upload_shot(station, clean, seven + ["2:Bo"]), 422, "repeated_lane")
+    expect is_refused(upload_shot(station, clean, seven + ["9:Ida"]), 422, "missing_lane")
+    expect is_refused(upload_shot(station, clean.with_torso(8, 0), seven), 422, "cut_off")
+    expect blames(upload_shot(station, flashed, seven), "bad_light", "column 110")
   })
 }
 
@@ -592,7 +589,7 @@ test "a form that's over the reader's limits is refused in plain words" with sce
     )
 
     reply = upload_raw(camera(), parts)
-    expect reply.status() == 413 and reply.text_at("error") == "too_large"
+    expect is_refused(reply, 413, "too_large")
     expect reply.text_at("message") == message
   })
 }
@@ -609,7 +606,7 @@ test "the same upload gets the first result, and a different one can't replace i
     expect upload(station, "1", finalists, longer.file()).status() == 409
     expect upload(station, "1", finalists[1..], final(1).file()).status() == 409
     twice = finalists[1..] + finalists[3..]
-    expect is_refused(upload(station, "1", twice, final(1).file()), "repeated_lane")
+    expect is_refused(upload(station, "1", twice, final(1).file()), 422, "repeated_lane")
     expect anonymous().get("/races/1").body == first.body
   })
 }
@@ -655,6 +652,11 @@ fn copies_of(race: u16) -> List<Text> {
     }))
 }
 
+fn only_copy_of(race: u16) -> Text {
+  [path] = copies_of(race) else panic("there should be one copy")
+  path
+}
+
 type Damage = deleted | flipped(at: u16) | cut_short(by: u8)
 
 // It spares the start of the file, so that `copies_of` still finds it.
@@ -698,7 +700,7 @@ test "no other upload puts back a lost scan" with scenarios {
     speck = Patch { lane: 1, column: 5, columns: 1, row: 5, rows: 1 }
     expect upload_shot(station, clean, ["1:Eve"] + all_eight[1..]).status() == 409
     expect upload_shot(station, Shot { ..clean, patches: clean.patches + [speck] }).status() == 409
-    expect is_refused(upload_shot(station, clean, all_eight + all_eight[..1]), "repeated_lane")
+    expect is_refused(upload_shot(station, clean, all_eight + all_eight[..1]), 422, "repeated_lane")
     expect judge.get("/races/1/scan").status() == 503
   })
 }
@@ -801,14 +803,13 @@ test "a repeat isn't judged again, so it puts back a scan that today's rules ref
     with scenarios {
   scenarios.run(either_build, settings: judge_settings + ["BUILD=earlier"], () => {
     (judge, station, clean) = (official(), camera(), clean_race(1))
-    dimmed = Shot { ..clean, patches: light(50, 550, 110) + clean.patches }
     expect upload_shot(station, dimmed, ["1:Ann"]).status() == 201
     start(["BUILD=this"])
     first = anonymous().get("/races/1")
     expect first.text_at("results.0.raw_time") == "9.725"
     damage_scan(1, :deleted)
 
-    expect blames_light(upload_shot(station, dimmed, ["1:Eve"]), 50)
+    expect blames(upload_shot(station, dimmed, ["1:Eve"]), "bad_light", "column 50")
     expect upload_shot(station, clean, ["1:Ann"]).status() == 409
     expect judge.get("/races/1/scan").status() == 503
 
@@ -819,18 +820,20 @@ test "a repeat isn't judged again, so it puts back a scan that today's rules ref
 }
 
 // The build before rulings wrote this folder. Race 1 is the clean race, and race 2 is the final.
-const old_data = embed "../test/before_rulings/"
+const before_rulings = embed "../test/before_rulings/"
 
-fn with_old_data(scene: fn()) {
+// Starts the server on a folder that an earlier build wrote. A scene can't check a password that a
+// real server hashed, so `adding` has to name an official whom that folder doesn't have.
+fn with_old_data(folder: [(Str, [u8])], adding: Str, scene: fn()) {
   scenarios.run(main, autostart: false, settings: judge_settings, () => {
-    for (name, contents) in old_data { write_file("data/{name}", contents) }
-    start(["OFFICIAL_NAME=kim"])  // A scene can't check a password that a real server hashed.
+    for (name, contents) in folder { write_file("data/{name}", contents) }
+    start(["OFFICIAL_NAME={adding}"])
     scene()
   })
 }
 
 test "races that were stored before there were rulings read as they did" with scenarios {
-  with_old_data(() => {
+  with_old_data(before_rulings, adding: "kim", () => {
     clean = anonymous().get("/races/1")
     expect clean.text_at("resolved_at") == "2027-01-07T13:36:05.884Z"
     expect clean.int_at("revision") == 0
@@ -951,8 +954,15 @@ test "the page shows places, times, close finishes and who didn't finish" with s
   })
 }
 
-fn expected_line(finish: Finish, drawn: Drawn) -> LaneView {
-  LaneView {
+fn upload_finish(client: TestClient, finish: Finish) -> Reply {
+  lanes = finish.lanes.map(drawn => "{drawn.lane}:Runner {drawn.lane}")
+  upload(client, "{finish.recording.race}", lanes, finish.recording.file())
+}
+
+// Returns the result that `upload_finish` should get, in finishing order.
+fn expected_lines(finish: Finish) -> List<LaneView> {
+  in_order = finish.lanes.sorted_by(drawn => (drawn.time else Int.max_value(), drawn.lane))
+  in_order.map(drawn => LaneView {
     place: finish.place_of(drawn),
     lane: drawn.lane,
     athlete: "Runner {drawn.lane}",
@@ -961,7 +971,7 @@ fn expected_line(finish: Finish, drawn: Drawn) -> LaneView {
     raw_time: drawn.time.map(time => timing.raw_text(time)),
     dead_heat: drawn.time is not none and finish.lanes.count(other => other.time == drawn.time) > 1,
     column: drawn.column,
-  }
+  })
 }
 
 // Returns the cells of each of the page's rows, apart from its headings.
@@ -974,16 +984,13 @@ fn rows_on(page: Reply) -> List<List<Text>> {
 test "a made-up finish reaches the JSON and the page, and outlasts a restart" (seed: u64)
     with scenarios {
   finish = fake_finish.of_seed(seed)
-  in_order = finish.lanes.sorted_by(drawn => (drawn.time else Int.max_value(), drawn.lane))
-  expected = in_order.map(drawn => expected_line(finish, drawn))
+  expected = expected_lines(finish)
   with_server(() => {
-    race = "{finish.recording.race}"
-    lanes = finish.lanes.map(drawn => "{drawn.lane}:Runner {drawn.lane}")
-    expect upload(camera(), race, lanes, finish.recording.file()).status() == 201
+    expect upload_finish(camera(), finish).status() == 201
     power_loss()
     start([])
 
-    expect json.decode<RaceView>(anonymous().get("/races/{race}").body).results == expected
+    expect lines_in(anonymous().get("/races/{finish.recording.race}")) == expected
     rows = rows_on(anonymous().get("/"))
     expect rows.size == expected.size
     for at, line in expected {
@@ -1117,7 +1124,7 @@ test "no other file on the disk is taken for a race's scan" with scenarios {
 
     // This is a valid scan of the same race and size, which started a second later.
     other = Shot { ..final(1), start_micros: 10_700_000 }.file()
-    [kept] = copies_of(1) else panic("there should be one copy")
+    kept = only_copy_of(1)
     for name in ["0", "z"] { write_file("data/blobs/{name}", other) }
     expect picture(judge, "from=0&to=239").bytes() == first
     expect rule(judge, 0, `{"lane": 3, "column": 0}`).text_at("results.0.raw_time") == "9.700"
@@ -1152,7 +1159,7 @@ fn rule(client: TestClient, revision: Int, items: Str, race: Int = 1) -> Reply {
 
 // Writes each line of a result as its place, lane and times, or else as its lane and status.
 fn sheet(reply: Reply) -> List<Text> {
-  json.decode<RaceView>(reply.body).results.map(line => {
+  lines_in(reply).map(line => {
     match (line.place, line.time, line.raw_time, line.column, line.status) {
       (some(place), some(time), some(raw), some(_), :finished) =>
         "{if line.dead_heat { "=" } else { "" }}{place} lane {line.lane} {time} {raw}"
@@ -1161,6 +1168,9 @@ fn sheet(reply: Reply) -> List<Text> {
     }
   })
 }
+
+// A ruling's items that give each lane of the clean race its torso's column.
+const clean_columns = List.filled_by(8, at => "\{\"lane\": {at + 1}, \"column\": {110 + 10 * at}\}")
 
 const protest = `{"lane": 1, "status": "disqualified"}, {"lane": 3, "column": 120}`
 
@@ -1174,10 +1184,6 @@ const after_protest: List<Text> = [
   "7 lane 8 9.79 9.790",
   "lane 1 disqualified",
 ]
-
-fn is_conflict(reply: Reply, code: Str) -> Bool {
-  reply.status() == 409 and reply.text_at("error") == code
-}
 
 test "a ruling gives a new revision, and the next has to quote it" with scenarios {
   with_server(() => {
@@ -1193,7 +1199,7 @@ test "a ruling gives a new revision, and the next has to quote it" with scenario
     expect anonymous().get("/races/2").body == other.body
 
     for revision in [0, 2, -1] {
-      expect is_conflict(rule(kim, revision, protest), "stale_revision")
+      expect is_refused(rule(kim, revision, protest), 409, "stale_revision")
     }
 
     again = rule(judge, 1, `{"lane": 1, "column": 101}`)
@@ -1225,7 +1231,7 @@ test "a ruling adds and renames lanes, and a repeat is still compared with the u
     expect picture(judge, "from=0&to=9").status() == 503
     expect rule(judge, 1, `{"lane": 8, "column": 180}`).status() == 503
     corrected = ["1:Ann Lee", "2:Bo Eklund"] + all_eight[2..]
-    expect is_conflict(upload_shot(station, clean, corrected), "already_resolved")
+    expect is_refused(upload_shot(station, clean, corrected), 409, "already_resolved")
     again = upload_shot(station, clean, all_eight[1..])
     expect again.status() == 200 and again.body == ruled.body
     expect judge.get("/races/1/scan").bytes() == clean.file()
@@ -1243,8 +1249,7 @@ fn uses_of_scan(judge: TestClient, race: Int) -> List<Reply> {
 }
 
 fn says_lost(reply: Reply, race: Int) -> Bool {
-  reply.status() == 503
-    and reply.text_at("error") == "scan_lost"
+  is_refused(reply, 503, "scan_lost")
     and reply.text_at("message").contains("race {race} ")
     and reply.text_at("message").contains("the station has to repeat the upload")
 }
@@ -1253,7 +1258,7 @@ test "an official who needs a lost scan is told that the upload has to be repeat
   with_server(() => {
     (judge, station, clean) = (official(), camera(), clean_race(12))
     first = upload_shot(station, clean)
-    [path] = copies_of(12) else panic("there should be one copy")
+    path = only_copy_of(12)
     contents = read_file_bytes(path) else panic("the file has gone")
     if each(true, false) {
       remove_file(path)
@@ -1278,7 +1283,7 @@ test "whatever happens to a scan, the station is called for just if waiting can'
   with_server(() => {
     (judge, station) = (official(), camera())
     for each_race in [number, other] { _ = upload_final(station, each_race) }
-    [path] = copies_of(number) else panic("there should be one copy")
+    path = only_copy_of(number)
     folder = path.cut_last('/').0
     match mishap {
       :damaged(damage) => damage_scan(number, damage)
@@ -1294,7 +1299,7 @@ test "whatever happens to a scan, the station is called for just if waiting can'
     is_whole = read_file_bytes(path)?.starts_with(final(number).file()) == true
     for at, reply in uses_of_scan(judge, number) {
       if mishap is :file_unreadable | :folder_unreadable {
-        expect reply.status() == 503 and reply.text_at("error") == "unavailable"
+        expect is_refused(reply, 503, "unavailable")
       } else if is_whole and at > 0 {
         expect reply.status() == [200, 200, 201][at]
       } else {
@@ -1342,7 +1347,7 @@ test "a refused ruling changes nothing" with scenarios {
     first = upload_shot(camera(), clean_race(1))
     for column in [600, -1, 1 << 32, Int.max_value()] {
       items = `{"lane": 1, "status": "disqualified"}, ` + "\{\"lane\": 2, \"column\": {column}\}"
-      expect is_refused(rule(judge, 0, items), "bad_column")
+      expect is_refused(rule(judge, 0, items), 422, "bad_column")
     }
 
     bad_items: List<Text> = [
@@ -1396,7 +1401,7 @@ test "a ruling may have the longest reason, and the longest name in every lane" 
 }
 
 test "a race that was stored before there were rulings can be ruled on" with scenarios {
-  with_old_data(() => {
+  with_old_data(before_rulings, adding: "kim", () => {
     kim = official("kim")
     expect history_of(kim).map(it => it.results) == [lines_in(anonymous().get("/races/1"))]
     ruled = rule(kim, 0, protest)
@@ -1408,12 +1413,10 @@ test "a race that was stored before there were rulings can be ruled on" with sce
 }
 
 // The build before `back_to` wrote this folder. It has the clean race, and kim's protest.
-const ruled_data = embed "../test/before_going_back/"
+const before_going_back = embed "../test/before_going_back/"
 
 test "a ruling that an earlier build stored reads as it did, and can be overturned" with scenarios {
-  scenarios.run(main, autostart: false, settings: judge_settings, () => {
-    for (name, contents) in ruled_data { write_file("data/{name}", contents) }
-    start([])
+  with_old_data(before_going_back, adding: "judge", () => {
     expect sheet(anonymous().get("/races/1")) == after_protest
     judge = official()
     expect history_of(judge).map(it => it.official else "-") == ["-", "kim"]
@@ -1426,13 +1429,11 @@ test "a ruling that an earlier build stored reads as it did, and can be overturn
 
 // The build before `void` wrote this folder. It has the clean race without lane 1, which that build
 // accepted, and a ruling that gives each of that build's statuses.
-const data_without_lane_1 = embed "../test/before_voiding/"
+const before_voiding = embed "../test/before_voiding/"
 
 test "a race that an earlier build stored without its winner stands, until it's ruled on"
     with scenarios {
-  scenarios.run(main, autostart: false, settings: judge_settings, () => {
-    for (name, contents) in data_without_lane_1 { write_file("data/{name}", contents) }
-    start([])
+  with_old_data(before_voiding, adding: "judge", () => {
     stored = anonymous().get("/races/1")
     expect sheet(stored)[0] == "1 lane 2 9.76 9.760"
     expect sheet(stored)[4..]
@@ -1578,21 +1579,19 @@ fn upload_by_hand(client: TestClient, shot: Shot, lanes: [Text] = all_eight) -> 
 
 test "a race in bad light is stored unread, until a ruling reads all of it" with scenarios {
   with_server(() => {
-    (judge, station, clean) = (official(), camera(), clean_race(1))
-    flashed = Shot { ..clean, patches: clean.patches + light(110, 10, 255) }
-    expect is_refused(upload_shot(station, flashed), "bad_light")
+    (judge, station) = (official(), camera())
+    expect is_refused(upload_shot(station, flashed), 422, "bad_light")
     first = upload_by_hand(station, flashed, all_eight.reversed())
     expect first.status() == 201 and first.int_at("revision") == 0
     expect sheet(first) == List.filled_by(8, at => "lane {at + 1} unread")
     expect rows_on(anonymous().get("/")).map(row => copy row[3]) == List.filled(8, "Photo")
 
-    items = List.filled_by(8, at => "\{\"lane\": {at + 1}, \"column\": {110 + 10 * at}\}")
     renamed = `{"lane": 8, "athlete": "Hal"}`
-    for partial in [items[..7].join(","), items[..7].join(",") + "," + renamed] {
-      expect is_refused(rule(judge, 0, partial), "unread_lanes")
+    for partial in [clean_columns[..7].join(","), clean_columns[..7].join(",") + "," + renamed] {
+      expect is_refused(rule(judge, 0, partial), 422, "unread_lanes")
     }
 
-    ruled = rule(judge, 0, items.join(","))
+    ruled = rule(judge, 0, clean_columns.join(","))
     expect is_accepted(ruled, clean_times)
     expect history_of(judge)[0].results == lines_in(first)
 
@@ -1600,7 +1599,7 @@ test "a race in bad light is stored unread, until a ruling reads all of it" with
     again = upload_by_hand(station, flashed)
     expect again.status() == 200 and again.body == ruled.body
     expect judge.get("/races/1/scan").bytes() == flashed.file()
-    expect is_refused(upload_shot(station, flashed), "bad_light")
+    expect is_refused(upload_shot(station, flashed), 422, "bad_light")
   })
 }
 
@@ -1622,9 +1621,9 @@ test "an upload to be read by hand isn't judged, but its other refusals stay" wi
       expect upload(station, "1", finalists, file, reads).status() == 400
     }
 
-    expect is_refused(upload(station, "1", finalists, file[1..], ["by_hand"]), "bad_scan")
-    expect is_refused(upload(station, "2", finalists, file, ["by_hand"]), "wrong_race")
-    expect is_refused(upload_by_hand(station, final(1), ["1:Ann", "1:Bo"]), "repeated_lane")
+    expect is_refused(upload(station, "1", finalists, file[1..], ["by_hand"]), 422, "bad_scan")
+    expect is_refused(upload(station, "2", finalists, file, ["by_hand"]), 422, "wrong_race")
+    expect is_refused(upload_by_hand(station, final(1), ["1:Ann", "1:Bo"]), 422, "repeated_lane")
     expect names_field(upload_by_hand(station, final(1), []), "lane")
 
     late_start = Shot { ..final(1), patches: runner(2, -5) }
@@ -1636,10 +1635,10 @@ test "an upload with another `read` than the first isn't a repeat" with scenario
   with_server(() => {
     station = camera()
     expect upload_final(station, 1).status() == 201
-    expect is_conflict(upload_by_hand(station, final(1), finalists), "already_resolved")
+    expect is_refused(upload_by_hand(station, final(1), finalists), 409, "already_resolved")
     expect upload(station, "1", finalists, final(1).file(), ["camera"]).status() == 400
     expect upload_by_hand(station, final(2), finalists).status() == 201
-    expect is_conflict(upload_final(station, 2), "already_resolved")
+    expect is_refused(upload_final(station, 2), 409, "already_resolved")
   })
 }
 
@@ -1672,7 +1671,7 @@ test "going back is a ruling, and can itself be overturned" with scenarios {
     expect revisions.map(it => (it.revision, it.official else "-", it.reason else "-"))
       == [(0, "-", "-"), (1, "kim", "Protest upheld"), (2, "judge", "Appeal upheld")]
 
-    expect is_conflict(go_back(judge, 1, to: 0), "stale_revision")
+    expect is_refused(go_back(judge, 1, to: 0), 409, "stale_revision")
     again = go_back(judge, 2, to: 1)
     expect again.status() == 201 and again.int_at("revision") == 3
     expect sheet(again) == after_protest
@@ -1712,12 +1711,11 @@ test "a race that's read by hand goes back without its scan, but never to being 
   with_server(() => {
     judge = official()
     _ = upload_by_hand(camera(), clean_race(1))
-    items = List.filled_by(8, at => "\{\"lane\": {at + 1}, \"column\": {110 + 10 * at}\}")
-    expect rule(judge, 0, items.join(",")).status() == 201
+    expect rule(judge, 0, clean_columns.join(",")).status() == 201
     protested = rule(judge, 1, protest)
     damage_scan(1, :deleted)
 
-    expect is_refused(go_back(judge, 2, to: 0), "unread_lanes")
+    expect is_refused(go_back(judge, 2, to: 0), 422, "unread_lanes")
     expect anonymous().get("/races/1").body == protested.body
 
     back = go_back(judge, 2, to: 1)
@@ -1734,7 +1732,7 @@ test "going back can't remove a lane that a ruling added" with scenarios {
     protested = rule(judge, 1, protest)
 
     refused = go_back(judge, 2, to: 0)
-    expect is_refused(refused, "removed_lanes") and refused.text_at("message").contains("lane 1 ")
+    expect blames(refused, "removed_lanes", "lane 1")
     expect anonymous().get("/races/1").body == protested.body
     expect lines_in(go_back(judge, 2, to: 1)) == lines_in(added)
   })
@@ -1768,7 +1766,7 @@ test "a refusal to go back changes nothing" with scenarios {
 
     // The range goes by the revision that's quoted, and not by the race's.
     expect go_back(judge, 0, to: 0).status() == 400
-    expect is_conflict(go_back(judge, 9, to: 5), "stale_revision")
+    expect is_refused(go_back(judge, 9, to: 5), 409, "stale_revision")
 
     for client in [anonymous(), station] { expect go_back(client, 1, to: 0).status() == 401 }
     expect go_back(judge, 1, to: 0, race: 2).status() == 404
@@ -1846,7 +1844,7 @@ test "a race that was timed by the wrong clock can be voided, and stays on recor
         == List.filled_by(8, at => "|{at + 1}|Runner {at + 1}|Void|")
       expect history_of(judge).map(it => it.results) == [first, voided].map(lines_in)
       expect judge.get("/races/1/scan").bytes() == early.file()
-      expect is_conflict(upload_shot(station, clean_race(1)), "already_resolved")
+      expect is_refused(upload_shot(station, clean_race(1)), 409, "already_resolved")
       power_loss()
       start([])
     }
@@ -1859,7 +1857,7 @@ test "a lane that was added by mistake can be voided, and going back restores it
     _ = upload_shot(camera(), clean_race(1))
     added = rule(judge, 0, `{"lane": 9, "athlete": "Ida", "column": 100}`)
     expect sheet(added)[0] == "1 lane 9 9.75 9.750"
-    expect is_refused(go_back(judge, 1, to: 0), "removed_lanes")
+    expect is_refused(go_back(judge, 1, to: 0), 422, "removed_lanes")
     expect rule(judge, 1, `{"lane": 9, "status": "void", "column": 100}`).status() == 400
 
     voided = rule(judge, 1, `{"lane": 9, "status": "void"}, {"lane": 2, "status": "disqualified"}`)
@@ -1881,15 +1879,12 @@ test "whichever lines are voided, the rest stand as if those had never run" (
   }
 
   rest = Finish { ..finish, lanes: finish.lanes.filter(drawn => not voided.has(drawn.lane)) }
-  in_order = rest.lanes.sorted_by(drawn => (drawn.time else Int.max_value(), drawn.lane))
   with_server(() => {
     (judge, race) = (official(), finish.recording.race)
-    lanes = finish.lanes.map(drawn => "{drawn.lane}:Runner {drawn.lane}")
-    first = upload(camera(), "{race}", lanes, finish.recording.file())
+    first = upload_finish(camera(), finish)
     reply = rule(judge, 0, giving("void", voided), race)
     expect reply.status() == 201
-    expect lines_in(reply).filter(line => not voided.has(line.lane))
-      == in_order.map(drawn => expected_line(rest, drawn))
+    expect lines_in(reply).filter(line => not voided.has(line.lane)) == expected_lines(rest)
     expect sheet(reply).filter(line => line.ends_with("void"))
       == voided.sorted().map(lane => "lane {lane} void")
     expect history_of(judge, race).map(it => it.results) == [first, reply].map(lines_in)
