@@ -18,8 +18,13 @@ import ./fake_finish { Finish }
 import ./fake_viewer
 import ./history { History }
 import ./ranking { Crossing, Entry, Run }
-import ./results { LaneView, RaceView }
-import ./timing
+import ./scenes/helpers/races {
+  after_protest, all_eight, clean_columns, clean_race, clean_times, dimmed, expected_lines, final,
+  final_lines, finalists, flashed, light, protest, with_torso,
+}
+import ./scenes/helpers/replies {
+  blames, is_accepted, is_refused, lines_in, names_field, rows_on, sheet,
+}
 
 const judge_settings: List<Str> = ["OFFICIAL_NAME=judge", "OFFICIAL_PASSWORD=a long password"]
 
@@ -91,14 +96,6 @@ test "logging out or changing the password ends a session" with scenarios {
 
 fn camera() -> TestClient { holder_of(official().post("/keys", new_key)) }
 
-// Lanes 2 and 4 cross at 9.7840 and 9.7835, lane 1 at 9.7895, and lane 3 never does.
-fn final(race: u16) -> Shot {
-  patches = runner(1, 179) + runner(2, 168) + runner(4, 167)
-  Shot { race, start_micros: 9_700_000, columns: 240, patches }
-}
-
-const finalists: List<Text> = ["1:Ann Lee", "2:Bo Ek", "3:Cy Orr", "4:Di Núñez"]
-
 fn post_form(client: TestClient, parts: [Part]) -> Reply {
   form = multipart.encode(parts) catch _ { panic("the form can't be encoded") }
   client.with_header("content-type", form.content_type).call_with_bytes("POST", "/races", form.body)
@@ -114,13 +111,6 @@ fn upload(client: TestClient, race: Str, lanes: [Text], file: [u8], reads: [Str]
 fn upload_final(client: TestClient, race: u16) -> Reply {
   upload(client, "{race}", finalists, final(race).file())
 }
-
-const final_lines: List<Text> = [
-  `{"place":1,"lane":2,"athlete":"Bo Ek","status":"finished","time":"9.79","raw_time":"9.784","dead_heat":true,"column":168}`,
-  `{"place":1,"lane":4,"athlete":"Di Núñez","status":"finished","time":"9.79","raw_time":"9.784","dead_heat":true,"column":167}`,
-  `{"place":3,"lane":1,"athlete":"Ann Lee","status":"finished","time":"9.79","raw_time":"9.790","dead_heat":false,"column":179}`,
-  `{"place":null,"lane":3,"athlete":"Cy Orr","status":"did_not_finish","time":null,"raw_time":null,"dead_heat":false,"column":null}`,
-]
 
 test "an upload is judged, and anyone can read its result" with scenarios {
   with_server(() => {
@@ -298,10 +288,6 @@ test "whatever they did before, a removed official is a stranger on every route"
   })
 }
 
-fn names_field(reply: Reply, field: Str) -> Bool {
-  reply.status() == 400 and reply.text_at("field") == field
-}
-
 test "a malformed form is refused, and its field is named" with scenarios {
   with_server(() => {
     (station, file) = (camera(), final(1).file())
@@ -336,10 +322,6 @@ test "a form may use the last race number, spaces, and any name up to 400 bytes"
   })
 }
 
-fn is_refused(reply: Reply, status: Int, code: Str) -> Bool {
-  reply.status() == status and reply.text_at("error") == code
-}
-
 test "a race that can't be judged is refused, and can be sent again" with scenarios {
   with_server(() => {
     (station, file) = (camera(), final(1).file())
@@ -362,49 +344,8 @@ test "a scan that starts as the winner's torso leaves the line is refused" with 
   })
 }
 
-// The torsos in eight lanes of 122 rows reach the line at columns 110, 120 and so on.
-fn clean_race(race: u16) -> Shot {
-  torsos = List.filled_by(8, at => Patch {
-    lane: at + 1,
-    column: 110 + 10 * at,
-    columns: 50,
-    row: 40,
-    rows: 42,
-  })
-
-  Shot { race, start_micros: 9_700_000, lanes: 8, lane_rows: 122, columns: 600, patches: torsos }
-}
-
-const clean_times: List<Text> = [
-  "9.755", "9.760", "9.765", "9.770", "9.775", "9.780", "9.785", "9.790",
-]
-
-const all_eight = List.filled_by(8, at => "{at + 1}:Runner {at + 1}")
-
-// Puts every row of a clean race's lanes at one shade.
-fn light(column: Int, columns: Int, shade: u8) -> List<Patch> {
-  List.filled_by(8, at => Patch { lane: at + 1, column, columns, row: 0, rows: 122, shade })
-}
-
-// The clean race as race 1, with a flash that runs into the winner's torso.
-const flashed = Shot { ..clean_race(1), patches: clean_race(1).patches + light(110, 10, 255) }
-
-// The clean race as race 1, with the track darker from column 50 on.
-const dimmed = Shot { ..clean_race(1), patches: light(50, 550, 110) + clean_race(1).patches }
-
 fn upload_shot(client: TestClient, shot: Shot, lanes: [Text] = all_eight) -> Reply {
   upload(client, "{shot.race}", lanes, shot.file())
-}
-
-fn is_accepted(reply: Reply, raw_times: [Text]) -> Bool {
-  reply.status() == 201
-    and reply.int_at("results.size") == raw_times.size
-    and every at, time in raw_times { reply.text_at("results.{at}.raw_time") == time }
-}
-
-// Whether this is a 422 whose message names what's at fault, such as "lane 3".
-fn blames(reply: Reply, code: Str, culprit: Str) -> Bool {
-  is_refused(reply, 422, code) and reply.text_at("message").contains("{culprit} ")
 }
 
 test "a change of light is refused, until the scan has the new background" with scenarios {
@@ -464,26 +405,17 @@ test "a form that leaves out a finisher is refused, and the full one is accepted
   })
 }
 
-// Moves a lane's torso to another column, or takes it out of the picture.
-fn Shot.with_torso(self, lane: Int, column: Int?) -> Shot {
-  patches = @patches.filter_map(torso => {
-    if torso.lane == lane { column.map(at => Patch { ..torso, column: at }) } else { torso }
-  })
-
-  Shot { ..self, patches }
-}
-
 test "an unnamed lane is ignored if it's last, cut off or empty, but not if it ties"
     with scenarios {
   with_server(() => {
     (station, seven) = (camera(), all_eight[..7])
     columns: List<Int?> = [180, 171, 0, none]
     for at, column in columns {
-      shot = clean_race(u16(at + 1)).with_torso(8, column)
+      shot = with_torso(clean_race(u16(at + 1)), 8, column)
       expect is_accepted(upload_shot(station, shot, seven), clean_times[..7])
     }
 
-    tied = clean_race(9).with_torso(7, 169).with_torso(8, 170)
+    tied = with_torso(with_torso(clean_race(9), 7, 169), 8, 170)
     expect blames(upload_shot(station, tied, seven), "unnamed_lane", "lane 8")
   })
 }
@@ -494,7 +426,11 @@ test "an unnamed lane's torso is found whatever the light" with scenarios {
     expect blames(upload_shot(station, flashed, all_eight[2..]), "unnamed_lane", "lane 1")
     expect blames(upload_shot(station, flashed, ["8:Hal"]), "unnamed_lane", "lane 1")
 
-    late_flash = Shot { ..clean, patches: clean.with_torso(1, none).patches + light(300, 100, 255) }
+    late_flash = Shot {
+      ..clean,
+      patches: with_torso(clean, 1, none).patches + light(300, 100, 255),
+    }
+
     reply = upload_shot(station, late_flash, all_eight[1..])
     expect is_accepted(reply, clean_times[1..]) and sheet(reply)[0] == "1 lane 2 9.76 9.760"
   })
@@ -506,7 +442,7 @@ test "every other reason to refuse a race comes before an unnamed lane" with sce
     expect is_refused(upload(station, "2", seven, clean.file()), 422, "wrong_race")
     expect is_refused(upload_shot(station, clean, seven + ["2:Bo"]), 422, "repeated_lane")
     expect is_refused(upload_shot(station, clean, seven + ["9:Ida"]), 422, "missing_lane")
-    expect is_refused(upload_shot(station, clean.with_torso(8, 0), seven), 422, "cut_off")
+    expect is_refused(upload_shot(station, with_torso(clean, 8, 0), seven), 422, "cut_off")
     expect blames(upload_shot(station, flashed, seven), "bad_light", "column 110")
   })
 }
@@ -706,6 +642,7 @@ test "no other upload puts back a lost scan" with scenarios {
 }
 
 type Heat = u16 where 1 <= it <= 2
+
 type Step = send(Heat) | damage(Heat, Damage) | restart
 
 test "whatever has happened to the disk, an upload's success means that its scan is kept" (
@@ -959,28 +896,6 @@ fn upload_finish(client: TestClient, finish: Finish) -> Reply {
   upload(client, "{finish.recording.race}", lanes, finish.recording.file())
 }
 
-// Returns the result that `upload_finish` should get, in finishing order.
-fn expected_lines(finish: Finish) -> List<LaneView> {
-  in_order = finish.lanes.sorted_by(drawn => (drawn.time else Int.max_value(), drawn.lane))
-  in_order.map(drawn => LaneView {
-    place: finish.place_of(drawn),
-    lane: drawn.lane,
-    athlete: "Runner {drawn.lane}",
-    status: if drawn.time is none { :did_not_finish } else { :finished },
-    time: drawn.time.map(time => timing.official_text(time)),
-    raw_time: drawn.time.map(time => timing.raw_text(time)),
-    dead_heat: drawn.time is not none and finish.lanes.count(other => other.time == drawn.time) > 1,
-    column: drawn.column,
-  })
-}
-
-// Returns the cells of each of the page's rows, apart from its headings.
-fn rows_on(page: Reply) -> List<List<Text>> {
-  page.body.split_text("<tr><td>").list()[1..].map(rest => {
-    rest.cut_text("</td></tr>").0.split_text("</td><td>").map(cell => "{cell}")
-  })
-}
-
 test "a made-up finish reaches the JSON and the page, and outlasts a restart" (seed: u64)
     with scenarios {
   finish = fake_finish.of_seed(seed)
@@ -1157,34 +1072,6 @@ fn rule(client: TestClient, revision: Int, items: Str, race: Int = 1) -> Reply {
   client.post("/races/{race}/rulings", body)
 }
 
-// Writes each line of a result as its place, lane and times, or else as its lane and status.
-fn sheet(reply: Reply) -> List<Text> {
-  lines_in(reply).map(line => {
-    match (line.place, line.time, line.raw_time, line.column, line.status) {
-      (some(place), some(time), some(raw), some(_), :finished) =>
-        "{if line.dead_heat { "=" } else { "" }}{place} lane {line.lane} {time} {raw}"
-      (none, none, none, none, status) if not line.dead_heat => "lane {line.lane} {status.name}"
-      else => panic("a line is only partly a finisher's")
-    }
-  })
-}
-
-// A ruling's items that give each lane of the clean race its torso's column.
-const clean_columns = List.filled_by(8, at => "\{\"lane\": {at + 1}, \"column\": {110 + 10 * at}\}")
-
-const protest = `{"lane": 1, "status": "disqualified"}, {"lane": 3, "column": 120}`
-
-const after_protest: List<Text> = [
-  "=1 lane 2 9.76 9.760",
-  "=1 lane 3 9.76 9.760",
-  "3 lane 4 9.77 9.770",
-  "4 lane 5 9.78 9.775",
-  "5 lane 6 9.78 9.780",
-  "6 lane 7 9.79 9.785",
-  "7 lane 8 9.79 9.790",
-  "lane 1 disqualified",
-]
-
 test "a ruling gives a new revision, and the next has to quote it" with scenarios {
   with_server(() => {
     start(["OFFICIAL_NAME=kim"])
@@ -1216,7 +1103,7 @@ test "a ruling gives a new revision, and the next has to quote it" with scenario
 test "a ruling adds and renames lanes, and a repeat is still compared with the upload"
     with scenarios {
   with_server(() => {
-    (judge, station, clean) = (official(), camera(), clean_race(1).with_torso(1, none))
+    (judge, station, clean) = (official(), camera(), with_torso(clean_race(1), 1, none))
     _ = upload_shot(station, clean, all_eight[1..])
     items = `{"lane": 1, "athlete": "Ann Lee", "column": 110}, {"lane": 2, "athlete": "Bo Eklund"},`
       + `{"lane": 8, "status": "did_not_start"}`
@@ -1455,8 +1342,6 @@ test "a race that an earlier build stored without its winner stands, until it's 
 fn history_of(client: TestClient, race: Int = 1) -> List<history.Revision> {
   json.decode<History>(client.get("/races/{race}/history").body).revisions
 }
-
-fn lines_in(reply: Reply) -> List<LaneView> { json.decode<RaceView>(reply.body).results }
 
 test "the history has every revision, and keeps the name of an official who's removed"
     with scenarios {
@@ -1727,7 +1612,7 @@ test "a race that's read by hand goes back without its scan, but never to being 
 test "going back can't remove a lane that a ruling added" with scenarios {
   with_server(() => {
     judge = official()
-    _ = upload_shot(camera(), clean_race(1).with_torso(1, none), all_eight[1..])
+    _ = upload_shot(camera(), with_torso(clean_race(1), 1, none), all_eight[1..])
     added = rule(judge, 0, `{"lane": 1, "athlete": "Ann Lee", "column": 110}`)
     protested = rule(judge, 1, protest)
 
