@@ -16,8 +16,8 @@ import server/verbs { Verbs }
 import ./fake_camera { Patch, Shot, runner }
 import ./fake_finish { Finish }
 import ./fake_viewer
-import ./history { History }
 import ./ranking { Crossing, Entry, Run }
+import ./scenes/helpers/disk { Damage, copies_of, damage_scan, only_copy_of }
 import ./scenes/helpers/races {
   after_protest, all_eight, clean_columns, clean_race, clean_times, dimmed, expected_lines, final,
   final_lines, finalists, flashed, light, protest, with_torso,
@@ -25,24 +25,14 @@ import ./scenes/helpers/races {
 import ./scenes/helpers/replies {
   blames, is_accepted, is_refused, lines_in, names_field, rows_on, sheet,
 }
+import ./scenes/helpers/requests {
+  camera, go_back, history_of, holder_of, log_in, new_key, official, picture, post_form, rule,
+  upload, upload_by_hand, upload_final, upload_finish, upload_shot,
+}
 
 const judge_settings: List<Str> = ["OFFICIAL_NAME=judge", "OFFICIAL_PASSWORD=a long password"]
 
-fn with_server(scene: fn()) { scenarios.run(main, settings: judge_settings, scene) }
-
-fn log_in(password: Str, name: Str = "judge") -> Reply {
-  anonymous().post("/login", json.object().put("name", name).put("password", password).finish())
-}
-
-fn official(name: Str = "judge") -> TestClient {
-  as_user(name).with_login(log_in("a long password", name))
-}
-
-const new_key = `{"label":"finish line","password":"a long password"}`
-
-fn holder_of(key: Reply) -> TestClient {
-  as_user("camera").with_header("authorization", "Bearer {key.text_at("key")}")
-}
+pub fn with_server(scene: fn()) { scenarios.run(main, settings: judge_settings, scene) }
 
 test "a race that wasn't uploaded isn't found" with scenarios {
   with_server(() => {
@@ -92,24 +82,6 @@ test "logging out or changing the password ends a session" with scenarios {
     expect log_in("a long password").status() == 401
     expect log_in("a longer password").status() == 200
   })
-}
-
-fn camera() -> TestClient { holder_of(official().post("/keys", new_key)) }
-
-fn post_form(client: TestClient, parts: [Part]) -> Reply {
-  form = multipart.encode(parts) catch _ { panic("the form can't be encoded") }
-  client.with_header("content-type", form.content_type).call_with_bytes("POST", "/races", form.body)
-}
-
-fn upload(client: TestClient, race: Str, lanes: [Text], file: [u8], reads: [Str] = []) -> Reply {
-  var parts: List<Part> = [:field("race", race), :file("scan", "race.scan", "", file)]
-  for lane in lanes { parts.push(:field("lane", lane)) }
-  for method in reads { parts.push(:field("read", method)) }
-  post_form(client, parts)
-}
-
-fn upload_final(client: TestClient, race: u16) -> Reply {
-  upload(client, "{race}", finalists, final(race).file())
 }
 
 test "an upload is judged, and anyone can read its result" with scenarios {
@@ -344,10 +316,6 @@ test "a scan that starts as the winner's torso leaves the line is refused" with 
   })
 }
 
-fn upload_shot(client: TestClient, shot: Shot, lanes: [Text] = all_eight) -> Reply {
-  upload(client, "{shot.race}", lanes, shot.file())
-}
-
 test "a change of light is refused, until the scan has the new background" with scenarios {
   with_server(() => {
     (station, clean) = (camera(), clean_race(1))
@@ -577,39 +545,6 @@ test "only an official can download a scan, and it's the file that was judged" w
   })
 }
 
-// Returns where the disk has a scan of this race, whose number follows the signature and version.
-fn copies_of(race: u16) -> List<Text> {
-  header = concat(["FINS", [1], race.be_bytes()])
-  main_host()
-    .edit_disk(disk => disk.files.filter_map((path, contents) => if contents.starts_with(header) {
-      copy path
-    } else {
-      none
-    }))
-}
-
-fn only_copy_of(race: u16) -> Text {
-  [path] = copies_of(race) else panic("there should be one copy")
-  path
-}
-
-type Damage = deleted | flipped(at: u16) | cut_short(by: u8)
-
-// It spares the start of the file, so that `copies_of` still finds it.
-fn damage_scan(race: u16, damage: Damage) {
-  for path in copies_of(race) {
-    var contents = read_file_bytes(path) else panic("the file has gone")
-    match damage {
-      :deleted => remove_file(path)
-      :flipped(at) => {
-        contents[7 + at % (contents.size - 7)] ^= 1
-        write_file(path, contents)
-      }
-      :cut_short(by) => write_file(path, contents[..max(contents.size - 1 - by, 7)])
-    }
-  }
-}
-
 test "a repeat puts back a scan that was lost or damaged" with scenarios {
   with_server(() => {
     (judge, station, clean) = (official(), camera(), clean_race(1))
@@ -761,7 +696,7 @@ const before_rulings = embed "../test/before_rulings/"
 
 // Starts the server on a folder that an earlier build wrote. A scene can't check a password that a
 // real server hashed, so `adding` has to name an official whom that folder doesn't have.
-fn with_old_data(folder: [(Str, [u8])], adding: Str, scene: fn()) {
+pub fn with_old_data(folder: [(Str, [u8])], adding: Str, scene: fn()) {
   scenarios.run(main, autostart: false, settings: judge_settings, () => {
     for (name, contents) in folder { write_file("data/{name}", contents) }
     start(["OFFICIAL_NAME={adding}"])
@@ -891,11 +826,6 @@ test "the page shows places, times, close finishes and who didn't finish" with s
   })
 }
 
-fn upload_finish(client: TestClient, finish: Finish) -> Reply {
-  lanes = finish.lanes.map(drawn => "{drawn.lane}:Runner {drawn.lane}")
-  upload(client, "{finish.recording.race}", lanes, finish.recording.file())
-}
-
 test "a made-up finish reaches the JSON and the page, and outlasts a restart" (seed: u64)
     with scenarios {
   finish = fake_finish.of_seed(seed)
@@ -964,10 +894,6 @@ test "a thousand pages at one address are all told of a race" with scenarios {
     expect upload_final(station, 1).status() == 201
     for screen in screens { expect screen.next(1s).contains("changed") }
   })
-}
-
-fn picture(client: TestClient, query: Str, race: Int = 1) -> Reply {
-  client.get("/races/{race}/picture?{query}")
 }
 
 test "a picture has the columns that were asked for, as far as the scan goes" with scenarios {
@@ -1064,12 +990,6 @@ test "a picture doesn't fail while repeats replace its scan" with scenarios {
       })
     })
   })
-}
-
-// `items` is the JSON of the ruling's lanes, without its brackets.
-fn rule(client: TestClient, revision: Int, items: Str, race: Int = 1) -> Reply {
-  body = "\{\"revision\":{revision},\"reason\":\"Protest upheld\",\"lanes\":[{items}]\}"
-  client.post("/races/{race}/rulings", body)
 }
 
 test "a ruling gives a new revision, and the next has to quote it" with scenarios {
@@ -1339,10 +1259,6 @@ test "a race that an earlier build stored without its winner stands, until it's 
   })
 }
 
-fn history_of(client: TestClient, race: Int = 1) -> List<history.Revision> {
-  json.decode<History>(client.get("/races/{race}/history").body).revisions
-}
-
 test "the history has every revision, and keeps the name of an official who's removed"
     with scenarios {
   with_server(() => {
@@ -1458,10 +1374,6 @@ test "a ruling is marked on the page, keeps its race's position, and reaches ope
   })
 }
 
-fn upload_by_hand(client: TestClient, shot: Shot, lanes: [Text] = all_eight) -> Reply {
-  upload(client, "{shot.race}", lanes, shot.file(), ["by_hand"])
-}
-
 test "a race in bad light is stored unread, until a ruling reads all of it" with scenarios {
   with_server(() => {
     (judge, station) = (official(), camera())
@@ -1525,11 +1437,6 @@ test "an upload with another `read` than the first isn't a repeat" with scenario
     expect upload_by_hand(station, final(2), finalists).status() == 201
     expect is_refused(upload_final(station, 2), 409, "already_resolved")
   })
-}
-
-fn go_back(client: TestClient, revision: Int, to: Int, race: Int = 1) -> Reply {
-  body = json.object().put("revision", revision).put("reason", "Appeal upheld").put("back_to", to)
-  client.post("/races/{race}/rulings", body.finish())
 }
 
 test "going back is a ruling, and can itself be overturned" with scenarios {
