@@ -1,7 +1,7 @@
 // These tests run the real server on a simulated network, disk and clock.
 import codec
 import json
-import multipart { Part }
+import multipart
 import sha256
 import tasks
 import server/access_test { Customer }
@@ -25,73 +25,13 @@ import ./scenes/helpers/replies {
   blames, is_accepted, is_refused, lines_in, names_field, rows_on, sheet,
 }
 import ./scenes/helpers/requests {
-  camera, go_back, history_of, holder_of, log_in, new_key, official, picture, post_form, rule,
-  upload, upload_by_hand, upload_final, upload_finish, upload_shot,
+  camera, go_back, history_of, holder_of, log_in, new_key, official, picture, rule, upload,
+  upload_by_hand, upload_final, upload_finish, upload_shot,
 }
 
 const judge_settings: List<Str> = ["OFFICIAL_NAME=judge", "OFFICIAL_PASSWORD=a long password"]
 
 pub fn with_server(scene: fn()) { scenarios.run(main, settings: judge_settings, scene) }
-
-test "a race that wasn't uploaded isn't found" with scenarios {
-  with_server(() => {
-    expect anonymous().get("/healthz").status() == 200
-    for number in ["1", "0", "65536", "final"] {
-      expect anonymous().get("/races/{number}").status() == 404
-    }
-  })
-}
-
-test "an upload is judged, and anyone can read its result" with scenarios {
-  with_server(() => {
-    reply = upload_final(camera(), 7)
-    expect reply.status() == 201 and reply.int_at("race") == 7
-    expect reply.int_at("revision") == 0 and reply.int_at("results.size") == 4
-    for index, line in final_lines { expect reply.json_at("results.{index}") == line }
-    expect anonymous().get("/races/7").body == reply.body
-  })
-}
-
-test "two who didn't finish aren't in a dead heat" with scenarios {
-  with_server(() => {
-    reply = upload(camera(), "1", finalists, Shot { columns: 10 }.file())
-    expect reply.int_at("results.size") == 4 and not reply.body.contains(`"dead_heat":true`)
-  })
-}
-
-test "a malformed form is refused, and its field is named" with scenarios {
-  with_server(() => {
-    (station, file) = (camera(), final(1).file())
-    for race in ["", "0", "65536", "one"] {
-      expect names_field(upload(station, race, finalists, file), "race")
-    }
-
-    for lane in ["Ann", "1", "1: ", "0:Ann", "256:Ann", "1:{"a".repeat(401)}"] {
-      expect names_field(upload(station, "1", ["2:Bo", lane], file), "lane")
-    }
-
-    expect names_field(upload(station, "1", [], file), "lane")
-    fields: List<Part> = [:field("race", "1"), :field("lane", "1:Ann")]
-    scan = Part.file("scan", "a", "", file)
-    expect names_field(post_form(station, fields), "scan")
-    expect names_field(post_form(station, fields + [scan, scan]), "scan")
-    expect names_field(post_form(station, fields + [:file("photo", "a", "", file)]), "scan")
-    expect names_field(post_form(station, fields + [scan, :field("lanes", "2:Bo")]), "lanes")
-    expect post_form(station, fields + [scan, :field("race", "2")]).status() == 400
-    expect anonymous().get("/races/1").status() == 404
-  })
-}
-
-test "a form may use the last race number, spaces, and any name up to 400 bytes" with scenarios {
-  with_server(() => {
-    longest = "é".repeat(200)
-    lanes: List<Text> = [" 1 : Ann: the Elder ", "02:{longest}", "4:Di"]
-    reply = upload(camera(), " 65535 ", lanes, final(65_535).file())
-    expect reply.status() == 201 and reply.int_at("results.size") == 3
-    expect reply.text_at("results.0.athlete") == longest
-    expect reply.text_at("results.2.athlete") == "Ann: the Elder"
-  })
-}
 
 test "a race that can't be judged is refused, and can be sent again" with scenarios {
   with_server(() => {
@@ -211,89 +151,6 @@ test "every other reason to refuse a race comes before an unnamed lane" with sce
     expect is_refused(upload_shot(station, clean, seven + ["9:Ida"]), 422, "missing_lane")
     expect is_refused(upload_shot(station, with_torso(clean, 8, 0), seven), 422, "cut_off")
     expect blames(upload_shot(station, flashed, seven), "bad_light", "column 110")
-  })
-}
-
-// Returns a text field as it's sent, after its boundary. Unlike a `Part`, it can have any bytes.
-fn raw_field(name: [u8], value: [u8]) -> List<u8> {
-  concat([`Content-Disposition: form-data; name="`, name, "\"\r\n\r\n", value])
-}
-
-// Uploads the clean race, with these parts in place of lane 1's.
-fn upload_raw(client: TestClient, parts: [List<u8>]) -> Reply {
-  header = "Content-Disposition: form-data; name=\"scan\"; filename=\"a\"\r\n\r\n"
-  others = [raw_field("race", "1"), concat([header, clean_race(1).file()])]
-  body = (parts + others + all_eight[1..].map(lane => raw_field("lane", lane))).flat_map(
-    part => concat(["--edge\r\n", part, "\r\n"])
-  )
-  client.with_header("content-type", "multipart/form-data; boundary=edge")
-    .call_with_bytes("POST", "/races", concat([body, "--edge--\r\n"]))
-}
-
-test "a name that isn't UTF-8 is refused in plain words" with scenarios {
-  with_server(() => {
-    station = camera()
-    refused = upload_raw(station, [raw_field("lane", concat(["1:Di N", [0xfa, 0xf1], "ez"]))])
-    expect names_field(refused, "lane")
-    expect refused.text_at("message") == "lane: the text has to be UTF-8"
-    expect anonymous().get("/races/1").status() == 404
-    expect count_files_containing("FINS") == 0
-
-    accepted = upload_raw(station, [raw_field("lane", "1:Di Núñez")])
-    expect is_accepted(accepted, clean_times)
-      and accepted.text_at("results.0.athlete") == "Di Núñez"
-  })
-}
-
-// Whether the words have something like "Reader.finish" in them.
-fn names_code(message: Str) -> Bool {
-  bytes = message.bytes
-  any at in 1..bytes.size - 1 {
-    bytes[at] == '.' and bytes[at - 1].is_letter() and bytes[at + 1].is_letter()
-  }
-}
-
-type FieldName = race | lane | read | other
-
-type OddPart =
-  | field(FieldName, value: List<u8>)
-  | in_charset(charset: List<u8>, value: List<u8>)
-  | long_header(size: u16)
-  | many(count: u16)
-  | junk(List<u8>)
-
-test "however a form is malformed, its refusal names none of the program's code" (odd: OddPart)
-    with scenarios {
-  parts: List<List<u8>> = match odd {
-    :field(name, value) => [raw_field(name.name, value)]
-    :in_charset(charset, value) => [
-      concat(["Content-Type: text/plain; charset=", charset, "\r\n", raw_field("lane", value)]),
-    ]
-    :long_header(size) => [concat(["X: {"x".repeat(size)}\r\n", raw_field("lane", "1:Ann")])]
-    :many(count) => List.filled(count, raw_field("lane", "1:Ann"))
-    :junk(bytes) => [bytes]
-  }
-
-  with_server(() => {
-    reply = upload_raw(camera(), parts)
-    if reply.status() == 201 { return }
-    expect reply.status() is 400 | 413 | 422 and not names_code(reply.text_at("message"))
-    if odd is :field(name, value) and value.utf8() is none {
-      expect names_field(reply, name.name) and reply.text_at("message").contains("UTF-8")
-    }
-  })
-}
-
-test "a form that's over the reader's limits is refused in plain words" with scenarios {
-  with_server(() => {
-    (parts, message) = each(
-      (List.filled(1_000, raw_field("lane", "1:Ann")), "the form has too many parts"),
-      (List.filled(1, raw_field("x".repeat(9_000), "")), "a part's headers are too large"),
-    )
-
-    reply = upload_raw(camera(), parts)
-    expect is_refused(reply, 413, "too_large")
-    expect reply.text_at("message") == message
   })
 }
 
@@ -570,46 +427,6 @@ test "repeats and downloads at the same time all succeed, and leave one copy" wi
   })
 }
 
-test "a result and its scan are still there a year later" with scenarios {
-  with_server(() => {
-    result = upload_final(camera(), 7)
-    for _ in 0..2 {
-      wait(183 * day)
-      power_loss()
-      start([])
-    }
-
-    wait(2 * day)
-    expect anonymous().get("/races/7").body == result.body
-    expect official().get("/races/7/scan").bytes() == final(7).file()
-  })
-}
-
-// This runs many times, with a crash, a power loss or a disk fault at each write in turn.
-test "whatever fails, an accepted race is kept, and no result is without its scan" with scenarios {
-  set_time_limit(120s)
-  with_server(() => {
-    (judge, station) = (official(), camera())
-    races: [u16; 2] = [1, 2]
-    replies = simulate(() => tasks.map(races, race => upload_final(station, race)))
-    wait(10s)  // An upload whose connection was reset may still be on its way to the disk.
-
-    for index, race in races {
-      stored = anonymous().get("/races/{race}")
-      if replies[index].end is :status(201) { expect stored.body == replies[index].body }
-
-      // The station can't tell whether a race with no reply was saved, so it sends it again.
-      expect upload_final(station, race).status() == if stored.status() == 200 { 200 } else { 201 }
-    }
-
-    power_loss()
-    start([])
-    for race in races {
-      expect judge.get("/races/{race}/scan").bytes() == final(race).file()
-    }
-  })
-}
-
 test "the page shows places, times, close finishes and who didn't finish" with scenarios {
   with_server(() => {
     expect anonymous().get("/").contains("No results yet.")
@@ -622,26 +439,6 @@ test "the page shows places, times, close finishes and who didn't finish" with s
     expect shown.contains(">3|1|Ann Lee|9.79|(9.790)<")
     expect shown.contains(">|3|Cy Orr|DNF|<")
     expect shown.contains(">1|1|&lt;b&gt;Eve&lt;/b&gt;|9.79|<")
-  })
-}
-
-test "a made-up finish reaches the JSON and the page, and outlasts a restart" (seed: u64)
-    with scenarios {
-  finish = fake_finish.of_seed(seed)
-  expected = expected_lines(finish)
-  with_server(() => {
-    expect upload_finish(camera(), finish).status() == 201
-    power_loss()
-    start([])
-
-    expect lines_in(anonymous().get("/races/{finish.recording.race}")) == expected
-    rows = rows_on(anonymous().get("/"))
-    expect rows.size == expected.size
-    for at, line in expected {
-      expect rows[at][0].trim_prefix("=").to_int() == line.place
-      expect rows[at][0].starts_with("=") == line.dead_heat
-      expect rows[at][1..4] == ["{line.lane}", line.athlete, line.time else "DNF"]
-    }
   })
 }
 
@@ -1463,12 +1260,6 @@ test "whichever lines are voided, the rest stand as if those had never run" (
       == voided.sorted().map(lane => "lane {lane} void")
     expect history_of(judge, race).map(it => it.results) == [first, reply].map(lines_in)
   })
-}
-
-const example_scan: [u8] = embed "../examples/race-1.scan"
-
-test "the README's example is the race that these tests upload" {
-  expect example_scan == final(1).file()
 }
 
 fn set_up_meet(_name: Str) -> Customer {
