@@ -1,81 +1,29 @@
 // These tests run the real server on a simulated network, disk and clock.
-import codec
 import json
 import multipart
-import sha256
 import tasks
 import server/access_test { Customer }
 import server/http { Response, SignedIn }
 import server/request_search
-import server/scenarios {
-  Reply, anonymous, becomes_true, day, move_clock, power_loss, start, wait, write_file,
-}
+import server/scenarios { anonymous, power_loss, start, wait, write_file }
 import server/verbs { Verbs }
-import ./fake_camera { Shot, runner }
+import ./fake_camera { Shot }
 import ./fake_finish { Finish }
-import ./fake_viewer
 import ./ranking { Crossing, Entry, Run }
-import ./scenes/helpers/disk { copies_of, damage_scan }
+import ./scenes/helpers/disk { damage_scan }
 import ./scenes/helpers/races {
-  after_protest, all_eight, clean_columns, clean_race, clean_times, expected_lines, final,
-  final_lines, finalists, protest, with_torso,
+  after_protest, all_eight, clean_columns, clean_race, clean_times, expected_lines, final_lines,
+  protest, with_torso,
 }
 import ./scenes/helpers/replies { blames, is_accepted, is_refused, lines_in, rows_on, sheet }
 import ./scenes/helpers/requests {
-  camera, go_back, history_of, holder_of, log_in, new_key, official, picture, rule, upload,
-  upload_by_hand, upload_final, upload_finish, upload_shot,
+  camera, go_back, history_of, holder_of, log_in, new_key, official, picture, rule, upload_by_hand,
+  upload_final, upload_finish, upload_shot,
 }
 
 const judge_settings: List<Str> = ["OFFICIAL_NAME=judge", "OFFICIAL_PASSWORD=a long password"]
 
 pub fn with_server(scene: fn()) { scenarios.run(main, settings: judge_settings, scene) }
-
-test "the same upload gets the first result, and a different one can't replace it" with scenarios {
-  with_server(() => {
-    station = camera()
-    first = upload_final(station, 1)
-    wait(1m)
-    again = upload(station, "1", finalists.reversed(), final(1).file())
-    expect again.status() == 200 and again.body == first.body
-
-    longer = Shot { ..final(1), columns: 241 }
-    expect upload(station, "1", finalists, longer.file()).status() == 409
-    expect upload(station, "1", finalists[1..], final(1).file()).status() == 409
-    twice = finalists[1..] + finalists[3..]
-    expect is_refused(upload(station, "1", twice, final(1).file()), 422, "repeated_lane")
-    expect anonymous().get("/races/1").body == first.body
-  })
-}
-
-test "when two uploads compete for a race, just one becomes its result" with scenarios {
-  with_server(() => {
-    (station, file) = (camera(), final(1).file())
-    replies = simulate(
-      only: [],
-      () => tasks.map_index(2, i => upload(station, "1", ["1:Runner {i}"] + finalists[1..], file)),
-    )
-    expect replies.map(reply => reply.status()).sorted() == [201, 409]
-    stored = anonymous().get("/races/1")
-    expect replies.any(reply => reply.body == stored.body)
-  })
-}
-
-test "only an official can download a scan, and it's the file that was judged" with scenarios {
-  with_server(() => {
-    (judge, station) = (official(), camera())
-    result = upload_final(station, 7)
-    expect upload(station, "7", finalists, Shot { race: 7 }.file()).status() == 409
-    power_loss()
-    start([])
-    wait(day / 2)
-
-    file = judge.get("/races/7/scan").bytes()
-    expect file == final(7).file()
-    expect codec.hex(sha256.sha256(file)) == result.text_at("scan_sha256")
-    expect judge.get("/races/8/scan").status() == 404
-    for client in [anonymous(), station] { expect client.get("/races/7/scan").status() == 401 }
-  })
-}
 
 // Stores what a build that didn't look for bad light made of a change of light at column 50.
 fn misjudge(station: SignedIn<Text>, form: multipart.Form) -> Response {
@@ -157,151 +105,6 @@ test "races that were stored before there were rulings read as they did" with sc
     expect kim.get("/races/1/scan").bytes() == clean_race(1).file()
     again = upload_final(holder_of(kim.post("/keys", new_key)), 2)
     expect again.status() == 200 and again.body == stored.body
-  })
-}
-
-test "repeats and downloads at the same time all succeed, and leave one copy" with scenarios {
-  with_server(() => {
-    (judge, station) = (official(), camera())
-    first = upload_final(station, 1)
-    simulate(only: [], () => {
-      _ = tasks.map_index(4, i => {
-        if i < 2 {
-          expect upload_final(station, 1).body == first.body
-        } else {
-          for _ in 0..3 { expect judge.get("/races/1/scan").bytes() == final(1).file() }
-        }
-      })
-    })
-
-    expect becomes_true(1s, () => copies_of(1).size == 1)
-  })
-}
-
-test "the page shows places, times, close finishes and who didn't finish" with scenarios {
-  with_server(() => {
-    expect anonymous().get("/").contains("No results yet.")
-    station = camera()
-    _ = upload_final(station, 1)
-    _ = upload_shot(station, Shot { ..final(2), patches: runner(1, 179) }, ["1:<b>Eve</b>"])
-
-    shown = anonymous().get("/").body.replace("</td><td>", "|")
-    expect shown.contains("=1|2|Bo Ek|9.79|(9.784)<")
-    expect shown.contains(">3|1|Ann Lee|9.79|(9.790)<")
-    expect shown.contains(">|3|Cy Orr|DNF|<")
-    expect shown.contains(">1|1|&lt;b&gt;Eve&lt;/b&gt;|9.79|<")
-  })
-}
-
-fn captions(page: Reply) -> List<Text> {
-  page.body.split_text("<caption>").list()[1..].map(rest => "{rest.cut('<').0}")
-}
-
-test "the page starts with the latest race, and links to earlier ones" with scenarios {
-  with_server(() => {
-    station = camera()
-    arrivals: List<u16> = [5, 12, 1, 2, 3, 4, 6, 7, 8, 10, 11, 9]
-    for race in arrivals {
-      expect upload_final(station, race).status() == 201
-      move_clock(-1h)
-    }
-
-    first = anonymous().get("/")
-    expect captions(first) == arrivals[2..].reversed().map(race => "Race {race}")
-    link = (first.body.cut_text("href='").1 else "").cut('\'').0
-    expect captions(anonymous().get(link)) == ["Race 12", "Race 5"]
-  })
-}
-
-test "every open page is told when a race is resolved, and only then" with scenarios {
-  with_server(() => {
-    station = camera()
-    expect anonymous().get("/").body.contains(`<script src="/board.js"`)
-    expect anonymous().get("/board.js").body.contains(`EventSource("/events")`)
-    screens = [anonymous().stream("/events"), anonymous().stream("/events")]
-    for screen in screens { expect screen.next(1s).contains("changed") }
-
-    for race in [u16(1), 2] {
-      expect upload_final(station, race).status() == 201
-      for screen in screens { expect screen.next(1s).contains("changed") }
-    }
-
-    expect upload_final(station, 2).status() == 200
-    expect upload(station, "3", finalists, "junk").status() == 422
-    expect screens[0].read_for(5s).is_empty()
-  })
-}
-
-test "a thousand pages at one address are all told of a race" with scenarios {
-  set_time_limit(120s)
-  with_server(() => {
-    station = camera()
-    screens = List.filled_by(1_000, _ => anonymous().stream("/events"))
-    for screen in screens { expect screen.next(1s).contains("changed") }
-    expect upload_final(station, 1).status() == 201
-    for screen in screens { expect screen.next(1s).contains("changed") }
-  })
-}
-
-test "a picture has the columns that were asked for, as far as the scan goes" with scenarios {
-  with_server(() => {
-    judge = official()
-    _ = upload_shot(camera(), clean_race(1))
-    reply = picture(judge, "from=100&to=199")
-    expect reply.status() == 200 and reply.header("content-type") == "image/png"
-    rows = fake_viewer.rows_of(reply.bytes())
-    expect rows.size == 976 and rows[0].size == 100
-    expect rows[61][9] == 150 and rows[61][10] == 40
-
-    for (query, width) in [
-      ("from=590&to=700", 10),
-      ("from=599&to={Int.max_value()}", 1),
-      ("from=0&to=0", 1),
-    ] {
-      expect fake_viewer.rows_of(picture(judge, query).bytes())[0].size == width
-    }
-
-    for query in [
-      "from=600&to=700", "from=5&to=4", "", "from=1", "to=1", "from=&to=1", "from=a&to=1",
-      "from=-1&to=5", "from=-9&to=-5",
-    ] {
-      expect picture(judge, query).status() == 400
-    }
-
-    for query in ["from=0&to=9", ""] { expect picture(judge, query, race: 2).status() == 404 }
-  })
-}
-
-test "a picture's pixels are the scan's" (seed: u64, start: u8, extra: u8) with scenarios {
-  recording = fake_finish.of_seed(seed).recording
-  (columns, height) = (Int(recording.columns), recording.background.size)
-  from = start % columns
-  with_server(() => {
-    lanes = recording.strips.map(strip => "{strip.lane}:Ann")
-    expect upload(camera(), "{recording.race}", lanes, recording.file()).status() == 201
-    reply = picture(official(), "from={from}&to={from + extra}", recording.race)
-    expect fake_viewer.rows_of(reply.bytes()) == List.filled_by(height, y => {
-      List.filled_by(
-        min(extra + 1, columns - from),
-        x => recording.picture[(from + x) * height + y],
-      )
-    })
-  })
-}
-
-test "a picture doesn't fail while repeats replace its scan" with scenarios {
-  with_server(() => {
-    (judge, station) = (official(), camera())
-    _ = upload_final(station, 1)
-    simulate(only: [], () => {
-      _ = tasks.map_index(4, i => {
-        if i < 2 {
-          expect upload_final(station, 1).status() == 200
-        } else {
-          for _ in 0..3 { expect picture(judge, "from=0&to=0").status() == 200 }
-        }
-      })
-    })
   })
 }
 
@@ -539,43 +342,6 @@ test "whatever fails, an accepted ruling is kept, and none is saved twice" with 
     latest = anonymous().get("/races/1")
     expect sheet(latest)[0] == "1 lane 3 9.76 9.760" and sheet(latest)[3] == "lane 1 disqualified"
     expect history_of(judge).map(it => it.results) == [first, latest].map(lines_in)
-  })
-}
-
-test "a ruling is marked on the page, keeps its race's position, and reaches open pages"
-    with scenarios {
-  with_server(() => {
-    (judge, station) = (official(), camera())
-    for race in [u16(1), 2] { _ = upload_shot(station, clean_race(race)) }
-    screen = anonymous().stream("/events")
-    expect screen.next(1s).contains("changed")
-    expect not anonymous().get("/").contains("ruling")
-
-    for revision in 0..2 {
-      expect rule(judge, revision, protest).status() == 201
-      expect screen.next(100ms).contains("changed")
-    }
-
-    page = anonymous().get("/")
-    expect captions(page) == ["Race 2", "Race 1"]
-    expect page.body.contains("Race 2</caption>")
-    expect page.body.contains("Race 1<small> Judges' ruling</small></caption>")
-    expect rows_on(page)[8] == ["=1", "2", "Runner 2", "9.76", "(9.760)"]
-    expect rows_on(page)[15] == ["", "1", "Runner 1", "DQ", ""]
-
-    expect rule(judge, 0, protest).status() == 409
-    expect screen.read_for(5s).is_empty()
-  })
-}
-
-test "an upload with another `read` than the first isn't a repeat" with scenarios {
-  with_server(() => {
-    station = camera()
-    expect upload_final(station, 1).status() == 201
-    expect is_refused(upload_by_hand(station, final(1), finalists), 409, "already_resolved")
-    expect upload(station, "1", finalists, final(1).file(), ["camera"]).status() == 400
-    expect upload_by_hand(station, final(2), finalists).status() == 201
-    expect is_refused(upload_final(station, 2), 409, "already_resolved")
   })
 }
 

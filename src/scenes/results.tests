@@ -4,7 +4,6 @@ import server/scenarios { anonymous, day, power_loss, start, wait }
 import /src/fake_camera { Shot }
 import /src/fake_finish
 import /src/main { with_server }
-import /src/results
 import ./helpers/races { expected_lines, final, final_lines, finalists }
 import ./helpers/replies { lines_in, rows_on }
 import ./helpers/requests { camera, official, upload, upload_final, upload_finish }
