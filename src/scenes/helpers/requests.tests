@@ -68,6 +68,11 @@ pub fn rule(client: TestClient, revision: Int, items: Str, race: Int = 1) -> Rep
   client.post("/races/{race}/rulings", body)
 }
 
+// Returns the items of a ruling that gives each of these lanes a status.
+pub fn giving(status: Str, lanes: [Int]) -> Text {
+  lanes.map(lane => json.object().put("lane", lane).put("status", status).finish()).join(",")
+}
+
 pub fn go_back(client: TestClient, revision: Int, to: Int, race: Int = 1) -> Reply {
   body = json.object().put("revision", revision).put("reason", "Appeal upheld").put("back_to", to)
   client.post("/races/{race}/rulings", body.finish())
