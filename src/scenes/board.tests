@@ -4,10 +4,15 @@ import /src/fake_camera { Shot, runner }
 import /src/main { with_server }
 import ./helpers/races { clean_race, final, finalists, protest }
 import ./helpers/replies { rows_on }
-import ./helpers/requests { camera, official, rule, upload, upload_final, upload_shot }
+import ./helpers/requests { camera, giving, official, rule, upload, upload_final, upload_shot }
 
 fn captions(page: Reply) -> List<Text> {
   page.body.split_text("<caption>").list()[1..].map(rest => "{rest.cut('<').0}")
+}
+
+// Follows the page's link.
+fn earlier_races(page: Reply) -> Reply {
+  anonymous().get((page.body.cut_text("href='").1 else "").cut('\'').0)
 }
 
 test "the page shows places, times, close finishes and who didn't finish" with scenarios {
@@ -36,8 +41,7 @@ test "the page starts with the latest race, and links to earlier ones" with scen
 
     first = anonymous().get("/")
     expect captions(first) == arrivals[2..].reversed().map(race => "Race {race}")
-    link = (first.body.cut_text("href='").1 else "").cut('\'').0
-    expect captions(anonymous().get(link)) == ["Race 12", "Race 5"]
+    expect captions(earlier_races(first)) == ["Race 12", "Race 5"]
   })
 }
 
@@ -64,6 +68,23 @@ test "a ruling is marked on the page, keeps its race's position, and reaches ope
 
     expect rule(judge, 0, protest).status() == 409
     expect screen.read_for(5s).is_empty()
+  })
+}
+
+test "a ruling on a race before the latest ten only shows among the earlier races" with scenarios {
+  with_server(() => {
+    station = camera()
+    for race in 101..=111 {
+      expect upload_shot(station, clean_race(u16(race))).status() == 201
+    }
+
+    first = anonymous().get("/")
+    expect rule(official(), 0, giving("disqualified", [1]), race: 101).status() == 201
+    expect anonymous().get("/").body == first.body
+
+    earlier = earlier_races(first)
+    expect captions(earlier) == ["Race 101"] and earlier.body.count("DQ") == 1
+    expect earlier.body.contains("Race 101<small> Judges' ruling</small></caption>")
   })
 }
 

@@ -3,19 +3,27 @@ import multipart { Part }
 import server/scenarios { Reply, TestClient, anonymous, count_files_containing }
 import /src/main { with_server }
 import ./helpers/races { all_eight, clean_race, clean_times, final, finalists }
-import ./helpers/replies { is_accepted, is_refused, names_field }
-import ./helpers/requests { camera, post_form, upload }
+import ./helpers/replies { is_accepted, is_bad_request, is_refused, names_field }
+import ./helpers/requests { camera, official, post_form, rule, upload, upload_shot }
 
 // Returns a text field as it's sent, after its boundary. Unlike a `Part`, it can have any bytes.
 fn raw_field(name: [u8], value: [u8]) -> List<u8> {
   concat([`Content-Disposition: form-data; name="`, name, "\"\r\n\r\n", value])
 }
 
-// Uploads the clean race, with these parts in place of lane 1's.
-fn upload_raw(client: TestClient, parts: [List<u8>]) -> Reply {
+fn raw_lane_in(charset: [u8], value: [u8]) -> List<u8> {
+  concat(["Content-Type: text/plain; charset=", charset, "\r\n", raw_field("lane", value)])
+}
+
+// Uploads the clean race, with these parts and then the other lanes' fields.
+fn upload_raw(
+  client: TestClient,
+  parts: [List<u8>],
+  other_lanes: [Text] = all_eight[1..],
+) -> Reply {
   header = "Content-Disposition: form-data; name=\"scan\"; filename=\"a\"\r\n\r\n"
   others = [raw_field("race", "1"), concat([header, clean_race(1).file()])]
-  body = (parts + others + all_eight[1..].map(lane => raw_field("lane", lane))).flat_map(
+  body = (parts + others + other_lanes.map(lane => raw_field("lane", lane))).flat_map(
     part => concat(["--edge\r\n", part, "\r\n"])
   )
   client.with_header("content-type", "multipart/form-data; boundary=edge")
@@ -30,6 +38,24 @@ test "a form may use the last race number, spaces, and any name up to 400 bytes"
     expect reply.status() == 201 and reply.int_at("results.size") == 3
     expect reply.text_at("results.0.athlete") == longest
     expect reply.text_at("results.2.athlete") == "Ann: the Elder"
+  })
+}
+
+test "a name's limit is 400 bytes without its spaces, in a form and in a ruling" with scenarios {
+  with_server(() => {
+    (station, longest) = (camera(), "a".repeat(400))
+    accepted = upload_shot(station, clean_race(1), ["1: {longest} "])
+    expect accepted.status() == 201 and accepted.text_at("results.0.athlete") == longest
+
+    expect is_bad_request(
+      upload_shot(station, clean_race(2), ["1: {longest}a "]),
+      "lane: has to be like 4:Ann Lee, with a lane up to 255 and a name up to 400 bytes",
+    )
+
+    expect is_bad_request(
+      rule(official(), 0, "\{\"lane\": 1, \"athlete\": \" {longest}a \"\}"),
+      "lanes[0].athlete: has to be a name of up to 400 bytes",
+    )
   })
 }
 
@@ -56,6 +82,18 @@ test "a malformed form is refused, and its field is named" with scenarios {
   })
 }
 
+test "a missing scan is named before a bad `read`, unless the lanes are a stored race's"
+    with scenarios {
+  with_server(() => {
+    station = camera()
+    fields: List<Part> = [:field("race", "1"), :field("lane", "1:Ann"), :field("read", "camera")]
+    expect names_field(post_form(station, fields), "scan")
+    expect upload_shot(station, clean_race(1), ["1:Ann"]).status() == 201
+    expect names_field(post_form(station, fields), "read")
+    expect names_field(post_form(station, fields + [:field("lane", "2:Bo")]), "scan")
+  })
+}
+
 test "a name that isn't UTF-8 is refused in plain words" with scenarios {
   with_server(() => {
     station = camera()
@@ -68,6 +106,18 @@ test "a name that isn't UTF-8 is refused in plain words" with scenarios {
     accepted = upload_raw(station, [raw_field("lane", "1:Di Núñez")])
     expect is_accepted(accepted, clean_times)
       and accepted.text_at("results.0.athlete") == "Di Núñez"
+  })
+}
+
+test "a name may be in Latin-1 if its part says so, and is then the same as in UTF-8"
+    with scenarios {
+  with_server(() => {
+    station = camera()
+    lane = raw_lane_in("ISO-8859-1", concat(["1:Di N", [0xfa, 0xf1], "ez"]))
+    first = upload_raw(station, [lane], other_lanes: [])
+    expect first.status() == 201 and first.text_at("results.0.athlete") == "Di Núñez"
+    again = upload_shot(station, clean_race(1), ["1:Di Núñez"])
+    expect again.status() == 200 and again.body == first.body
   })
 }
 
@@ -105,9 +155,7 @@ test "however a form is malformed, its refusal names none of the program's code"
     with scenarios {
   parts: List<List<u8>> = match odd {
     :field(name, value) => [raw_field(name.name, value)]
-    :in_charset(charset, value) => [
-      concat(["Content-Type: text/plain; charset=", charset, "\r\n", raw_field("lane", value)]),
-    ]
+    :in_charset(charset, value) => [raw_lane_in(charset, value)]
     :long_header(size) => [concat(["X: {"x".repeat(size)}\r\n", raw_field("lane", "1:Ann")])]
     :many(count) => List.filled(count, raw_field("lane", "1:Ann"))
     :junk(bytes) => [bytes]

@@ -6,7 +6,9 @@ import ./helpers/disk { damage_scan }
 import ./helpers/races {
   after_protest, all_eight, clean_columns, clean_race, clean_times, protest, with_torso,
 }
-import ./helpers/replies { blames, is_accepted, is_refused, lines_in, rows_on, sheet }
+import ./helpers/replies {
+  blames, is_accepted, is_bad_request, is_refused, lines_in, rows_on, sheet,
+}
 import ./helpers/requests {
   camera, go_back, history_of, official, rule, upload_by_hand, upload_final, upload_shot,
 }
@@ -135,6 +137,22 @@ test "a refusal to go back changes nothing" with scenarios {
     for client in [anonymous(), station] { expect go_back(client, 1, to: 0).status() == 401 }
     expect go_back(judge, 1, to: 0, race: 2).status() == 404
     expect anonymous().get("/races/1").body == protested.body
+  })
+}
+
+test "a ruling's kind is checked before the revision that it goes back to" with scenarios {
+  with_server(() => {
+    judge = official()
+    _ = upload_final(camera(), 1)
+    for rest in ["", `, "back_to": 3, "lanes": [{"lane": 2, "column": 121}]`] {
+      reply = judge.post("/races/1/rulings", "\{\"revision\": 0, \"reason\": \"Why\"{rest}\}")
+      expect is_bad_request(reply, "needs either lanes or back_to, and not both")
+    }
+
+    expect is_bad_request(
+      go_back(judge, 0, to: 3),
+      "can only go back to a revision before the one that it quotes",
+    )
   })
 }
 

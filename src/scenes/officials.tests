@@ -24,6 +24,14 @@ test "logging out or changing the password ends a session" with scenarios {
   })
 }
 
+test "starting with another OFFICIAL_PASSWORD doesn't change a password" with scenarios {
+  with_server(() => {
+    start(["OFFICIAL_PASSWORD=a longer password"])
+    expect log_in("a long password").status() == 200
+    expect log_in("a longer password").status() == 401
+  })
+}
+
 test "an official creates, lists and revokes the camera's keys" with scenarios {
   with_server(() => {
     judge = official()

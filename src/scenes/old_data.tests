@@ -1,7 +1,6 @@
 // Data that earlier builds wrote, which has to open and keep its results.
 import server/scenarios { anonymous, power_loss, start }
 import /src/main { with_old_data }
-import /src/results
 import ./helpers/races { after_protest, all_eight, clean_race, clean_times, final_lines, protest }
 import ./helpers/replies { is_accepted, lines_in, sheet }
 import ./helpers/requests {

@@ -4,9 +4,11 @@ import server/scenarios { anonymous, becomes_true, wait }
 import /src/fake_camera { Shot }
 import /src/main { with_server }
 import ./helpers/disk { copies_of }
-import ./helpers/races { final, finalists }
-import ./helpers/replies { is_refused }
-import ./helpers/requests { camera, official, picture, upload, upload_by_hand, upload_final }
+import ./helpers/races { all_eight, clean_race, final, finalists, with_torso }
+import ./helpers/replies { is_refused, sheet }
+import ./helpers/requests {
+  camera, official, picture, upload, upload_by_hand, upload_final, upload_shot,
+}
 
 test "the same upload gets the first result, and a different one can't replace it" with scenarios {
   with_server(() => {
@@ -33,6 +35,19 @@ test "an upload with another `read` than the first isn't a repeat" with scenario
     expect upload(station, "1", finalists, final(1).file(), ["camera"]).status() == 400
     expect upload_by_hand(station, final(2), finalists).status() == 201
     expect is_refused(upload_final(station, 2), 409, "already_resolved")
+  })
+}
+
+test "an upload that isn't a repeat is judged before it's compared with the stored race"
+    with scenarios {
+  with_server(() => {
+    (station, clean) = (camera(), clean_race(1))
+    expect upload_shot(station, clean).status() == 201
+    expect is_refused(upload_shot(station, clean, all_eight[1..]), 422, "unnamed_lane")
+    expect is_refused(upload_shot(station, clean, all_eight[..7]), 409, "already_resolved")
+
+    other = upload_shot(station, with_torso(clean_race(2), 1, none), all_eight[..1])
+    expect other.status() == 201 and sheet(other) == ["lane 1 did_not_finish"]
   })
 }
 

@@ -4,9 +4,9 @@ import server/scenarios { anonymous, day, power_loss, start, wait }
 import /src/fake_camera { Shot }
 import /src/fake_finish
 import /src/main { with_server }
-import ./helpers/races { expected_lines, final, final_lines, finalists }
-import ./helpers/replies { lines_in, rows_on }
-import ./helpers/requests { camera, official, upload, upload_final, upload_finish }
+import ./helpers/races { clean_race, expected_lines, final, final_lines, finalists }
+import ./helpers/replies { lines_in, rows_on, sheet }
+import ./helpers/requests { camera, official, upload, upload_final, upload_finish, upload_shot }
 
 test "a race that wasn't uploaded isn't found" with scenarios {
   with_server(() => {
@@ -37,6 +37,15 @@ test "two who didn't finish aren't in a dead heat" with scenarios {
   with_server(() => {
     reply = upload(camera(), "1", finalists, Shot { columns: 10 }.file())
     expect reply.int_at("results.size") == 4 and not reply.body.contains(`"dead_heat":true`)
+  })
+}
+
+test "times that round up to a minute are still ordered by their thousandths" with scenarios {
+  with_server(() => {
+    reply = upload_shot(camera(), Shot { ..clean_race(1), start_micros: 59_940_000 })
+    expect sheet(reply)[..3]
+      == ["1 lane 1 1:00.00 59.995", "2 lane 2 1:00.00 1:00.000", "3 lane 3 1:00.01 1:00.005"]
+    expect rows_on(anonymous().get("/"))[..2].map(row => copy row[4]) == ["(59.995)", "(1:00.000)"]
   })
 }
 

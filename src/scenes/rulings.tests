@@ -4,9 +4,9 @@ import server/scenarios { anonymous, power_loss, start, wait }
 import /src/main { with_server }
 import ./helpers/disk { damage_scan }
 import ./helpers/races { after_protest, all_eight, clean_race, protest, with_torso }
-import ./helpers/replies { is_refused, lines_in, rows_on, sheet }
+import ./helpers/replies { is_bad_request, is_refused, lines_in, names_field, rows_on, sheet }
 import ./helpers/requests {
-  camera, history_of, log_in, official, picture, rule, upload_final, upload_shot,
+  camera, history_of, log_in, official, picture, rule, upload_by_hand, upload_final, upload_shot,
 }
 
 test "a ruling gives a new revision, and the next has to quote it" with scenarios {
@@ -68,8 +68,7 @@ test "a ruling may have the longest reason, and the longest name in every lane" 
     _ = upload_final(camera(), 1)
     name = " {`\u0061`.repeat(400)} "
     items = List.filled_by(255, at => "\{\"lane\":{at + 1},\"athlete\":\"{name}\",\"column\":7\}")
-    body = "\{\"revision\":0,\"reason\":\"{"é".repeat(500)}\",\"lanes\":[{items.join(",")}]\}"
-    reply = official().post("/races/1/rulings", body)
+    reply = rule(official(), 0, items.join(","), reason: "é".repeat(500))
     expect reply.status() == 201 and reply.int_at("results.size") == 255
     expect reply.text_at("results.254.athlete") == "a".repeat(400)
   })
@@ -119,6 +118,27 @@ test "a refused ruling changes nothing" with scenarios {
 
     for items in [protest, ""] { expect rule(judge, 0, items, race: 2).status() == 404 }
     expect anonymous().get("/races/1").body == first.body
+  })
+}
+
+test "a ruling with several faults is refused for each in turn" with scenarios {
+  with_server(() => {
+    (judge, station) = (official(), camera())
+    _ = upload_by_hand(station, clean_race(1))
+    damage_scan(1, :deleted)
+    items = `{"lane": 1, "column": 600}, {"lane": 9, "column": 100}`
+    expect names_field(rule(judge, 3, items, reason: " "), "reason")
+    expect is_refused(rule(judge, 3, items), 503, "scan_lost")
+
+    expect upload_by_hand(station, clean_race(1)).status() == 200
+    expect is_refused(rule(judge, 3, items), 409, "stale_revision")
+    expect is_bad_request(
+      rule(judge, 0, items),
+      "lane 9 is new, so it needs an athlete and an outcome",
+    )
+    expect is_refused(rule(judge, 0, `{"lane": 1, "column": 600}`), 422, "bad_column")
+    expect is_refused(rule(judge, 0, `{"lane": 1, "column": 599}`), 422, "unread_lanes")
+    expect anonymous().get("/races/1").int_at("revision") == 0
   })
 }
 

@@ -3,10 +3,10 @@ import server/scenarios { anonymous, power_loss, start }
 import /src/fake_camera { Shot }
 import /src/fake_finish { Finish }
 import /src/main { with_server }
-import ./helpers/races { clean_race, expected_lines }
+import ./helpers/races { all_eight, clean_race, expected_lines }
 import ./helpers/replies { is_refused, lines_in, rows_on, sheet }
 import ./helpers/requests {
-  camera, giving, go_back, history_of, official, rule, upload_finish, upload_shot,
+  camera, giving, go_back, history_of, official, rule, upload_by_hand, upload_finish, upload_shot,
 }
 
 test "a race that was timed by the wrong clock can be voided, and stays on record" with scenarios {
@@ -48,6 +48,25 @@ test "a lane that was added by mistake can be voided, and going back restores it
     expect sheet(voided)[..2] == ["1 lane 1 9.76 9.755", "2 lane 3 9.77 9.765"]
     expect sheet(voided)[7..] == ["lane 2 disqualified", "lane 9 void"]
     expect lines_in(go_back(judge, 2, to: 1)) == lines_in(added)
+  })
+}
+
+test "a void line stays void when it's renamed, and counts again once it has a column"
+    with scenarios {
+  with_server(() => {
+    judge = official()
+    _ = upload_by_hand(camera(), clean_race(1), all_eight[..3])
+    items = `{"lane": 1, "status": "void"}, {"lane": 2, "column": 120}, {"lane": 3, "column": 130},`
+      + `{"lane": 9, "athlete": "Ida", "status": "void"}`
+    voided = rule(judge, 0, items)
+    expect voided.status() == 201 and lines_in(voided).map(line => line.lane) == [2, 3, 1, 9]
+
+    renamed = rule(judge, 1, `{"lane": 1, "athlete": " Ann "}`, reason: " Misspelled ")
+    expect renamed.text_at("results.2.athlete") == "Ann" and sheet(renamed)[2] == "lane 1 void"
+    expect history_of(judge)[2].reason == " Misspelled "
+
+    timed = rule(judge, 2, `{"lane": 1, "column": 110}`)
+    expect timed.text_at("results.0.athlete") == "Ann" and sheet(timed)[0] == "1 lane 1 9.76 9.755"
   })
 }
 

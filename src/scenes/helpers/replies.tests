@@ -32,6 +32,10 @@ pub fn blames(reply: Reply, code: Str, culprit: Str) -> Bool {
   is_refused(reply, 422, code) and reply.text_at("message").contains("{culprit} ")
 }
 
+pub fn is_bad_request(reply: Reply, message: Str) -> Bool {
+  is_refused(reply, 400, "bad_request") and reply.text_at("message") == message
+}
+
 pub fn names_field(reply: Reply, field: Str) -> Bool {
   reply.status() == 400 and reply.text_at("field") == field
 }

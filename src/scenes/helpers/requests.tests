@@ -63,8 +63,14 @@ pub fn picture(client: TestClient, query: Str, race: Int = 1) -> Reply {
 }
 
 // `items` is the JSON of the ruling's lanes, without its brackets.
-pub fn rule(client: TestClient, revision: Int, items: Str, race: Int = 1) -> Reply {
-  body = "\{\"revision\":{revision},\"reason\":\"Protest upheld\",\"lanes\":[{items}]\}"
+pub fn rule(
+  client: TestClient,
+  revision: Int,
+  items: Str,
+  race: Int = 1,
+  reason: Str = "Protest upheld",
+) -> Reply {
+  body = "\{\"revision\":{revision},\"reason\":{json.quote(reason)},\"lanes\":[{items}]\}"
   client.post("/races/{race}/rulings", body)
 }
 
