@@ -1,4 +1,4 @@
-// Works out the result that a ruling leaves.
+// Works out the result of a ruling that amends some of a race's lanes.
 must not panic
 
 import json { Json }
@@ -27,7 +27,7 @@ pub type Items = List<Item>
 // All that a ruling needs from the race's scan.
 pub data Timeline { timebase: Timebase, columns: u32 }
 
-pub type Refusal = incomplete(Lane) | bad_column(Int) | unread(Lane) | removed(Lane)
+pub type Refusal = incomplete(Lane) | bad_column(Int) | unread(Lane)
 
 pub fn needs_timeline(items: [Item]) -> Bool { items.any(item => item.column is not none) }
 
@@ -77,10 +77,6 @@ spec fn follows(run: Run, earlier: Run, items: [Item]) -> Bool {
     }
 }
 
-spec fn has_lane(standings: [Standing], lane: Int) -> Bool {
-  any standing in standings { standing.run.entry.lane == lane }
-}
-
 // Whether `after` is `before` as the items change it, with no lane lost or made up.
 pub spec fn is_ruled(after: [Standing], before: [Standing], items: [Item]) -> Bool {
   (every earlier in before {
@@ -90,7 +86,7 @@ pub spec fn is_ruled(after: [Standing], before: [Standing], items: [Item]) -> Bo
       any line in after { line.run.entry.lane == item.lane and obeys(line.run, item) }
     })
     and every line in after {
-      has_lane(before, line.run.entry.lane)
+      ranking.has_lane(before, line.run.entry.lane)
         or any item in items { item.lane == line.run.entry.lane }
     }
 }
@@ -102,7 +98,7 @@ spec fn is_fair_refusal(
   timeline: Timeline?,
 ) -> Bool {
   match refusal {
-    :incomplete(lane) => not has_lane(standings, lane) and any item in items {
+    :incomplete(lane) => not ranking.has_lane(standings, lane) and any item in items {
       item.lane == lane and (item.athlete is none or not gives_outcome(item))
     }
     :bad_column(column) => items.any(item => item.column == column)
@@ -111,7 +107,6 @@ spec fn is_fair_refusal(
     :unread(lane) => standings.any(
       line => line.run.entry.lane == lane and line.run.outcome is :unread
     ) and every item in items { item.lane != lane or not gives_outcome(item) }
-    :removed(_) => false
   }
 }
 
@@ -260,26 +255,4 @@ table outcome_of(status: Status) -> Outcome {
   :did_not_start  => :did_not_start
   :did_not_finish => :did_not_finish
   :void           => :void
-}
-
-pub spec fn loses_no_lane(after: [Standing], before: [Standing]) -> Bool {
-  every earlier in before { has_lane(after, earlier.run.entry.lane) }
-}
-
-// Returns an earlier revision's lines as the next result. Like any other ruling, going back can't
-// leave a lane unread, or remove one.
-pub fn go_back(standings: [Standing], earlier: [Standing]) -> List<Standing> fails Refusal {
-  claim succeeds == (ranking.is_all_read(earlier) and loses_no_lane(earlier, standings))
-  claim if succeeds { result == earlier }
-
-  if earlier.first_where(line => line.run.outcome is :unread) is some(line) {
-    fail Refusal.unread(line.run.entry.lane)
-  }
-
-  for line in standings {
-    lane = line.run.entry.lane
-    if not earlier.any(kept => kept.run.entry.lane == lane) { fail Refusal.removed(lane) }
-  }
-
-  copy earlier
 }

@@ -1,3 +1,5 @@
+import ./going_back
+
 // Two columns make a thousandth, so ties are common.
 const timeline = Timeline {
   timebase: Timebase { start_micros: 9_700_000, columns_per_second: 2_000 },
@@ -110,11 +112,11 @@ test "any series of rulings agrees with a plain model" (
     if revisions.size == 1 { continue }
     (earlier, earlier_sheet) = revisions[(appeal else continue) % (revisions.size - 1)]
     if earlier_sheet.any((_, line) => line.1 == "unread") {
-      expect go_back(standings, earlier) fails :unread(_)
+      expect going_back.apply(standings, earlier) fails :unread(_)
     } else if earlier_sheet.size < sheet.size {
-      expect go_back(standings, earlier) fails :removed(_)
+      expect going_back.apply(standings, earlier) fails :removed(_)
     } else {
-      standings = go_back(standings, earlier)
+      standings = going_back.apply(standings, earlier)
       sheet = earlier_sheet
       revisions.push((standings, sheet))
     }

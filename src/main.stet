@@ -25,6 +25,7 @@ claim never uses state.Race.new except [uploads.record]
 
 // Nor can any other code than an official's route make a ruling.
 claim never uses state.Ruling.new except [rulings.record]
+claim never uses rulings.record except [rulings.amend, rulings.go_back]
 
 fn add_routes(edit router: http.Router<Text>) {
   board.add_routes(edit router)

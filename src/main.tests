@@ -7,7 +7,8 @@ import server/request_search
 import server/scenarios { start, write_file }
 import server/verbs { Verbs }
 import ./ranking { Crossing, Entry, Run }
-import ./scenes/helpers/requests { camera, official, upload_final }
+import ./scenes/helpers/races { protest }
+import ./scenes/helpers/requests { camera, go_back, official, rule, upload_final }
 
 const judge_settings: List<Str> = ["OFFICIAL_NAME=judge", "OFFICIAL_PASSWORD=a long password"]
 
@@ -77,9 +78,12 @@ pub fn with_earlier_build(scene: fn()) {
   scenarios.run(either_build, settings: judge_settings + ["BUILD=earlier"], scene)
 }
 
+// The search takes these requests as its examples, so there's one of each kind of ruling.
 fn set_up_meet(_name: Str) -> Customer {
   (judge, station) = (official(), camera())
-  _ = upload_final(station, 1)
+  for race in [u16(1), 2] { _ = upload_final(station, race) }
+  _ = rule(judge, 0, protest, race: 2)
+  _ = go_back(judge, 1, to: 0, race: 2)
   Customer { people: [judge, station] }
 }
 

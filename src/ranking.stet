@@ -107,6 +107,14 @@ pub spec fn is_all_read(standings: [Standing]) -> Bool {
   every standing in standings { standing.run.outcome is not :unread }
 }
 
+pub spec fn has_lane(standings: [Standing], lane: Int) -> Bool {
+  any standing in standings { standing.run.entry.lane == lane }
+}
+
+pub spec fn loses_no_lane(after: [Standing], before: [Standing]) -> Bool {
+  every earlier in before { has_lane(after, earlier.run.entry.lane) }
+}
+
 // Rounding up keeps times in order, so the thousandths alone decide.
 fn Run.sort_time(self) -> Int { @crossing()?.time else Int.max_value() }
 
