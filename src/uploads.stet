@@ -4,6 +4,7 @@ import multipart
 import server/attachments
 import server/http { Request, Response, SignedIn }
 import server/verbs { Verbs }
+import ./forms { Form }
 import ./results
 import ./scans
 import ./state { database, Race, State }
@@ -26,27 +27,12 @@ pub fn add_routes(edit router: http.Router<Text>) {
 }
 
 fn upload(camera: SignedIn<Text>, request: Request, body: http.Later<multipart.Form>) -> Response {
-  form = body.read() catch e { fail in_plain_words(e) }
-  judge_and_keep(camera, request, form)
+  judge_and_keep(camera, request, forms.read(body))
 }
 
-// Some of multipart's refusals end with advice for a programmer. Only that tells them apart.
-fn in_plain_words(refusal: error.Error) -> error.Error {
-  message = refusal.public_message()
-  if message.ends_with("(Reader.finish_as_bytes accepts any bytes)") {
-    error.with_field(error.bad_request("the text has to be UTF-8"), error.field_of(refusal))
-  } else if message.ends_with("(Reader.max_parts)") {
-    error.new(413, "the form has too many parts")
-  } else if message.ends_with("(Reader.max_header_bytes)") {
-    error.new(413, "a part's headers are too large")
-  } else {
-    refusal
-  }
-}
-
-fn judge_and_keep(camera: SignedIn<Text>, request: Request, form: multipart.Form) -> Response {
+fn judge_and_keep(camera: SignedIn<Text>, request: Request, form: Form) -> Response {
   claim before attachments.create_many(_, _, _, contents, _, _) {
-    contents.size == 1 and form.files.size == 1 and contents[0] == form.files[0].content
+    contents.size == 1 and form.parts.files.size == 1 and contents[0] == form.parts.files[0].content
   }
 
   stored = database.state()
@@ -55,7 +41,7 @@ fn judge_and_keep(camera: SignedIn<Text>, request: Request, form: multipart.Form
     camera,
     "camera",
     database.upload_folder(),
-    [form.files[0].content],
+    [form.file()],
     database,
     (state, tx, files) => record(edit state, verdict, files[0], tx.now),
   )
@@ -77,6 +63,8 @@ fn record(edit state: State, verdict: Verdict, scan: attachments.File, now: Mome
 
   number = verdict.race
   if state.races.get(number) is some(first) {
+    // The verdict may not be a repeat's. A different upload for this race is judged and then comes
+    // here, and another may have been stored meanwhile. Only inside the change is the answer final.
     if first.scan.sha256 != scan.sha256 or first.standings != verdict.standings {
       fail error.conflict(
         "race {number} was resolved from another upload",
