@@ -1,6 +1,7 @@
 // Turns a scan and its lane assignments into a result.
 must not panic
 
+import ./light
 import ./ranking { Crossing, Entry, Lane, Run, Standing }
 import ./scans { Band, Scan }
 import ./timing { Column }
@@ -26,11 +27,6 @@ pub spec fn is_true_to(scan: Scan, run: Run) -> Bool {
       :disqualified | :did_not_start | :unread | :void => false
     }
   }
-}
-
-// Whether the athlete's time comes from a column that may only show a flash or a change of light.
-pub spec fn is_timed_by_light(scan: Scan, run: Run) -> Bool {
-  run.crossing() is some(crossing) and torso.is_mostly_covered(scan, crossing.column)
 }
 
 // Whether a torso in these rows beat or tied the athlete, and the scan doesn't cut off their first.
@@ -74,11 +70,20 @@ fn run_of(scan: Scan, entry: Entry) -> Run fails Refusal {
   }
 }
 
-// Whether this column would give a named lane its time, and is mostly covered.
-spec fn is_doubtful(scan: Scan, entries: [Entry], column: Int) -> Bool {
-  torso.is_mostly_covered(scan, column) and any entry in entries {
-    run_of(scan, entry) returns run and run.crossing()?.column == column
+fn runs_of(scan: Scan, entries: [Entry]) -> List<Run> fails Refusal {
+  claim if succeeds {
+    result.map(run => run.entry) == entries
+      and (every run in result { is_true_to(scan, run) })
+      and every at, run in result { run_of(scan, entries[at]) returns same and same == run }
   }
+
+  claim if fails refusal {
+    refusal is :not_in_scan(lane) | :cut_off(lane)
+      and entries.any(entry => entry.lane == lane)
+      and is_unclear(scan, lane)
+  }
+
+  entries.map(entry => run_of(scan, entry))
 }
 
 // Whether this lane isn't named, and a torso in it beat or tied a named lane's.
@@ -95,8 +100,8 @@ spec fn is_fair_refusal(scan: Scan, entries: [Entry], refusal: Refusal) -> Bool 
     :repeated(lane) => entries.count(entry => entry.lane == lane) > 1
     :not_in_scan(lane) | :cut_off(lane) =>
       entries.any(entry => entry.lane == lane) and is_unclear(scan, lane)
-    :bad_light(column) => is_doubtful(scan, entries, column)
-      and every earlier in 0..column { not is_doubtful(scan, entries, earlier) }
+    :bad_light(column) =>
+      runs_of(scan, entries) returns runs and light.is_first_doubtful(scan, runs, column)
     :unnamed(lane) => is_left_out(scan, entries, lane)
       and every lower in 1..lane { not is_left_out(scan, entries, lower) }
   }
@@ -144,7 +149,7 @@ pub fn resolve(scan: Scan, entries: [Entry]) -> List<Standing> fails Refusal {
   }
 
   claim if succeeds {
-    every standing in result { not is_timed_by_light(scan, standing.run) }
+    every standing in result { not light.is_timed_by_light(scan, standing.run) }
   }
 
   claim if succeeds { has_every_rival(scan, result) }
@@ -153,19 +158,8 @@ pub fn resolve(scan: Scan, entries: [Entry]) -> List<Standing> fails Refusal {
   claim if fails refusal { is_fair_refusal(scan, entries, refusal) }
 
   refuse_repeated_lanes(entries)
-  var runs = List<Run>()
-  for at, entry in entries {
-    invariant runs.map(run => run.entry) == entries[..at]
-    invariant every run in runs { is_true_to(scan, run) }
-    invariant every done, run in runs { run_of(scan, entries[done]) returns same and same == run }
-
-    runs.push(run_of(scan, entry))
-  }
-
-  columns = runs.filter_map(run => run.crossing()?.column)
-  if columns.filter(column => torso.has_bad_light(scan, column)).min() is some(earliest) {
-    fail Refusal.bad_light(earliest)
-  }
+  runs = runs_of(scan, entries)
+  if light.first_doubtful_column(scan, runs) is some(column) { fail Refusal.bad_light(column) }
 
   proof rivals_are_left_out(scan, entries, runs)
   rivals = scan.bands.filter(band => is_unnamed_rival(scan, band, runs))

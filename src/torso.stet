@@ -3,23 +3,12 @@
 // From above, a torso is wider than a head, an arm or a leg, and it stays on the line for longer
 // than a camera's flash does. So a torso is whatever covers a quarter of a lane for a hundredth of
 // a second. In a lane of 1.22 m that's 30 cm across, and at a sprint about 12 cm from front to
-// back. Light can do that too, and is only told apart by how much of the whole line it covers.
+// back. Light can do that too, and light.stet has the rule that tells it apart.
 must not panic
 
+import ./coverage { covered_before, is_covered }
 import ./scans { Band, Scan }
 import ./timing { Column }
-
-// A pixel has to differ from the background by this much, so that the sensor's noise is ignored.
-const min_contrast = 32
-
-fn is_covered(pixel: u8, background: u8) -> Bool { (Int(pixel) - background).abs() >= min_contrast }
-
-// How many of the rows before `end` are covered.
-spec fn covered_before(pixels: [u8], background: [u8], end: Int) -> Int {
-  if end <= 0 or end > pixels.size or end > background.size { return 0 }
-  is_last_covered = (Int(pixels[end - 1]) - background[end - 1]).abs() >= 32
-  covered_before(pixels, background, end - 1) + if is_last_covered { 1 } else { 0 }
-}
 
 // Whether a quarter of a lane is covered, in the stretch of its rows that ends at `end`. The
 // stretch is a 32nd of a lane longer than that, so that a stripe on a vest doesn't hide a torso.
@@ -126,46 +115,4 @@ pub fn find(scan: Scan, band: Band) -> Sighting {
   }
 
   if start < scan.columns { :cut_off } else { :nobody }
-}
-
-spec fn covered_in(scan: Scan, band: Band, column: Int) -> Int {
-  (top, bottom) = (Int(band.first_row), Int(band.first_row) + band.rows)
-  if column < 0 or column >= scan.columns or bottom > scan.background.size { return 0 }
-  covered_before(scan.column(column)[top..bottom], scan.background[top..bottom], band.rows)
-}
-
-// Whether three quarters or more of the rows of all the scan's lanes are covered in this column.
-pub spec fn is_mostly_covered(scan: Scan, column: Int) -> Bool {
-  covered = scan.bands.sum(band => covered_in(scan, band, column))
-  4 * covered >= 3 * scan.bands.sum(band => Int(band.rows))
-}
-
-fn count_covered(pixels: [u8], background: [u8]) -> Int {
-  require pixels.size == background.size
-  claim result == covered_before(pixels, background, pixels.size)
-  claim 0 <= result <= pixels.size
-
-  var covered = 0
-  for row in 0..pixels.size {
-    if is_covered(pixels[row], background[row]) { covered += 1 }
-  }
-
-  covered
-}
-
-// Athletes leave much of the line bare, but a flash or a change of light covers nearly all of it.
-pub fn has_bad_light(scan: Scan, column: Int) -> Bool {
-  require 0 <= column < scan.columns
-  claim result == is_mostly_covered(scan, column)
-
-  var covered = 0, rows = 0
-  for at, band in scan.bands {
-    invariant covered == scan.bands[..at].sum(done => covered_in(scan, done, column))
-
-    (top, bottom) = (Int(band.first_row), Int(band.first_row) + band.rows)
-    covered += count_covered(scan.column(column)[top..bottom], scan.background[top..bottom])
-    rows += band.rows
-  }
-
-  4 * covered >= 3 * rows
 }

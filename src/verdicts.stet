@@ -4,6 +4,7 @@ import error
 import multipart
 import ./forms { Form }
 import ./judging { Refusal }
+import ./light
 import ./ranking { Entry, Standing }
 import ./repeats
 import ./scans { RaceNumber }
@@ -24,7 +25,7 @@ spec fn is_shown_by(file: [u8], number: RaceNumber, by_hand: Bool, standings: [S
       every standing in standings { standing.run.outcome is :unread }
     } else {
       judging.has_every_rival(scan, standings) and every standing in standings {
-        judging.is_true_to(scan, standing.run) and not judging.is_timed_by_light(scan, standing.run)
+        judging.is_true_to(scan, standing.run) and not light.is_timed_by_light(scan, standing.run)
       }
     }
 }
