@@ -130,6 +130,7 @@ fn place_of(run: Run, runs: [Run]) -> Int? {
 // in 1, 2, 2, 4. Those who tie, or have no time, are listed by lane.
 pub fn rank(runs: [Run]) -> List<Standing> {
   claim is_permutation(result.map(standing => standing.run), runs)
+  claim is_permutation(result.map(standing => standing.run.entry), runs.map(run => run.entry))
   claim is_ranked(result)
   claim lists_ties_by_lane(result)
 

@@ -9,6 +9,7 @@ import ./ranking { Entry, Standing }
 import ./repeats
 import ./scans { RaceNumber }
 import ./state { State }
+import ./unnamed_lanes
 
 // A race's result. Other modules can only get one from `of_form` or `of_repeat`.
 pub type Verdict { pub readonly race: RaceNumber, pub readonly standings: List<Standing> }
@@ -24,7 +25,7 @@ spec fn is_shown_by(file: [u8], number: RaceNumber, by_hand: Bool, standings: [S
     and if by_hand {
       every standing in standings { standing.run.outcome is :unread }
     } else {
-      judging.has_every_rival(scan, standings) and every standing in standings {
+      unnamed_lanes.flatters_nobody(scan, standings) and every standing in standings {
         judging.is_true_to(scan, standing.run) and not light.is_timed_by_light(scan, standing.run)
       }
     }
