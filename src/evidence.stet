@@ -18,6 +18,7 @@ pub fn add_routes(edit router: http.Router<Text>) {
 }
 
 fn download(_: Staff<Text>, edit out: http.Stream, number: RaceNumber, request: Request) {
+  database.state().refuse_unknown_race(number)
   (media_type, name) = ("application/octet-stream", "race-{number}.scan")
   loop {
     scan = kept_scan(number)
@@ -34,8 +35,8 @@ fn download(_: Staff<Text>, edit out: http.Stream, number: RaceNumber, request: 
   }
 }
 
-// Decodes a race's kept scan, and returns what `look` makes of it. It fails with 404 if there's no
-// such race, and with 503 if its file is lost, damaged or can't be read.
+// Decodes a stored race's scan, and returns what `look` makes of it. It fails with 503 if the file
+// is lost, damaged or can't be read.
 pub fn examine<T: Copy + Owned>(
   request: Request,
   number: RaceNumber,
@@ -94,6 +95,4 @@ fn read_if_race(path: Path, number: RaceNumber, size: Int) -> List<u8>? {
   file.read_exact(0, size)
 }
 
-fn kept_scan(number: RaceNumber) -> attachments.File {
-  error.found(database.state().races.get(number)).scan
-}
+fn kept_scan(number: RaceNumber) -> attachments.File { database.state().race(number).scan }

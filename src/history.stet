@@ -1,5 +1,4 @@
 // Shows the officials every revision of a race, with who made it and why.
-import error
 import json { Json }
 import system
 import server/http { Request, Staff }
@@ -56,7 +55,8 @@ fn history_of(number: RaceNumber, state: State) -> History {
       and every at, shown in result.revisions { is_stored(shown, at, number, state) }
   }
 
-  race = error.found(state.races.get(number))
+  state.refuse_unknown_race(number)
+  race = state.race(number)
   var revisions: List<Revision> = [
     Revision {
       revision: 0,

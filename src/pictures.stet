@@ -22,7 +22,7 @@ fn show(
   number: RaceNumber,
   query: http.Later<Columns>,
 ) -> Response {
-  _ = error.found(database.state().races.get(number))
+  database.state().refuse_unknown_race(number)
   Columns { from, to } = query.read()
   if not 0 <= from <= to {
     fail error.bad_request("from has to be 0 or more, and no more than to")

@@ -96,7 +96,7 @@ pub fn view_of(number: RaceNumber, state: State) -> RaceView {
   require state.races.has(number)
   claim is_view_of(result, number, state)
 
-  race = state.races.get(number) else panic("the race isn't stored")
+  race = state.race(number)
   RaceView {
     race: number,
     revision: state.revision_of(number),
@@ -138,6 +138,6 @@ fn show(_: Anyone, number: RaceNumber) -> RaceView {
   }
 
   state = database.state()
-  _ = error.found(state.races.get(number))
+  state.refuse_unknown_race(number)
   view_of(number, state)
 }

@@ -54,7 +54,7 @@ fn rule(
   number: RaceNumber,
   later: http.Later<RulingBody>,
 ) -> Response {
-  _ = error.found(database.state().races.get(number))
+  database.state().refuse_unknown_race(number)
   body = later.read()
   match body.kind() {
     :amend(items) => {

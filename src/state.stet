@@ -1,4 +1,5 @@
 // The stored data, and the rules that every change to it follows.
+import error
 import server/attachments
 import server/saved_state { Tx }
 import server/store
@@ -78,6 +79,16 @@ pub type State {
   pub rulings: store.Table<(RaceNumber, Int), Ruling> = store.Table(),
 }
 
+// A route that's given a race's number calls this before it looks at anything else.
+pub fn State.refuse_unknown_race(self, number: RaceNumber) {
+  if not @races.has(number) { fail error.not_found() }
+}
+
+// Returns a stored race as it was uploaded.
+pub fn State.race(self, number: RaceNumber) -> Race {
+  @races.get(number) else panic("the race isn't stored")
+}
+
 pub fn State.revision_of(self, number: RaceNumber) -> Int { @rulings.count_under(number) }
 
 // Returns the ruling that made a revision, which has to be from 1 to the race's latest.
@@ -92,16 +103,15 @@ pub fn State.current_standings(self, number: RaceNumber) -> List<Standing> {
 
 // Returns the lines of a stored race's revision, which has to be from 0 to its latest.
 pub fn State.standings_at(self, number: RaceNumber, revision: Int) -> List<Standing> {
-  if revision == 0 {
-    return (@races.get(number) else panic("the race isn't stored")).standings
-  }
-
-  @ruling(number, revision).standings
+  if revision == 0 { @race(number).standings } else { @ruling(number, revision).standings }
 }
 
 pub State is store.Tables
 
 pub const database = saved_state.Database<State>.new()
+
+// Only the camera station has keys, and the id of a caller who uses one starts like this.
+fn is_camera(tx: Tx) -> Bool { tx.caller_id.starts_with("key:") }
 
 pub State is saved_state.Stored {
   keeps_members = true
@@ -118,8 +128,7 @@ pub State is saved_state.Stored {
     kept_is_final = tx.keeps_rule("a resolved race is never changed or removed", is_final)
     proved require kept_is_final
 
-    // Only the camera station has keys, and the id of a caller who uses one starts like this.
-    by_camera = races.all_changes(before.races, (_, _, _) => tx.caller_id.starts_with("key:"))
+    by_camera = races.all_changes(before.races, (_, _, _) => is_camera(tx))
     tx.guard_rule("only the camera station uploads a race", by_camera)
 
     is_on_record = rulings.all_old_rows(before.rulings, _ => false)
@@ -133,7 +142,7 @@ pub State is saved_state.Stored {
     tx.guard_rule("a ruling is the next revision of a stored race", is_next)
 
     by_official = rulings.all_changes(before.rulings, (_, _, _) => {
-      tx.role >= officials.role and not tx.caller_id.starts_with("key:")
+      tx.role >= officials.role and not is_camera(tx)
     })
 
     tx.guard_rule("only an official makes a ruling", by_official)
