@@ -2,17 +2,17 @@
 must not panic
 
 import json { Json }
-import ./ranking { Crossing, Entry, Lane, Outcome, Run, Standing }
+import ./ranking { Athlete, Crossing, Entry, Lane, Outcome, Run, Standing }
 import ./timing { Timebase }
 
 // A name as it's sent. As in an upload, the spaces around it don't count.
-pub type Name = Text
-  where not it.trim().is_blank() and it.trim().size <= 400, "has to be a name of up to 400 bytes"
+pub type Name = Text where Athlete.of(it.trim()) is not none, "has to be a name of up to 400 bytes"
 
-pub type Status = disqualified | did_not_start | did_not_finish | void
+// An outcome with no time that a ruling can give. It can't call a lane unread.
+pub type RuledStatus = disqualified | did_not_start | did_not_finish | void
 
 // What a ruling says of one lane.
-pub data Item { lane: Lane, athlete: Name?, column: Int?, status: Status? }
+pub data Item { lane: Lane, athlete: Name?, column: Int?, status: RuledStatus? }
   where column is none or status is none, "can't have both a column and a status",
     athlete is not none or column is not none or status is not none,
     "needs an athlete, a column or a status"
@@ -148,7 +148,7 @@ spec fn all_follow(ruled: [Run], runs: [Run], items: [Item]) -> Bool {
 
 proof fn lanes_stay_apart(runs: [Run], ruled: [Run], items: [Item]) {
   require all_follow(ruled, runs, items)
-  claim if ranking.has_distinct_lanes(runs) { ranking.has_distinct_lanes(ruled) }
+  claim if ranking.runs_have_each_lane_once(runs) { ranking.runs_have_each_lane_once(ruled) }
 }
 
 proof fn every_item_is_obeyed(runs: [Run], ruled: [Run], items: [Item]) {
@@ -181,7 +181,7 @@ proof fn times_stay_in_order(
     none => every item in items { item.column is none }
   }
 
-  claim if ranking.times_follow_columns(standings) { ranking.has_times_in_order(ruled) }
+  claim if ranking.times_follow_columns(standings) { ranking.run_times_follow_columns(ruled) }
 }
 
 // A lane that the ruling adds starts as unread, and is then amended like any other.
@@ -194,7 +194,10 @@ fn with_new_lanes(standings: [Standing], items: [Item]) -> List<Run> fails Refus
       and every run in result { is_earlier_or_new(run, standings, items) }
   }
 
-  claim if succeeds and ranking.has_each_lane_once(standings) { ranking.has_distinct_lanes(result) }
+  claim if succeeds and ranking.has_each_lane_once(standings) {
+    ranking.runs_have_each_lane_once(result)
+  }
+
   claim if fails refusal {
     is_fair_refusal(refusal, standings, items, none) and refusal is :incomplete(_)
   }
@@ -202,7 +205,7 @@ fn with_new_lanes(standings: [Standing], items: [Item]) -> List<Run> fails Refus
   var runs = standings.map(standing => standing.run)
   for item in items {
     invariant every line in standings { runs.has(line.run) }
-    invariant if ranking.has_each_lane_once(standings) { ranking.has_distinct_lanes(runs) }
+    invariant if ranking.has_each_lane_once(standings) { ranking.runs_have_each_lane_once(runs) }
 
     if runs.any(run => run.entry.lane == item.lane) { continue }
     name = item.athlete else fail Refusal.incomplete(item.lane)
@@ -250,7 +253,7 @@ fn amended(run: Run, items: [Item], timeline: Timeline?) -> Run fails Refusal {
   ruled
 }
 
-table outcome_of(status: Status) -> Outcome {
+table outcome_of(status: RuledStatus) -> Outcome {
   :disqualified   => :disqualified
   :did_not_start  => :did_not_start
   :did_not_finish => :did_not_finish

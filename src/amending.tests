@@ -8,7 +8,7 @@ const timeline = Timeline {
 
 type FewLanes = Int where 1 <= it <= 4
 type NearColumn = Int where -1 <= it <= 6
-type Decision = nothing | column(NearColumn) | status(Status)
+type Decision = nothing | column(NearColumn) | status(RuledStatus)
 data Change { lane: FewLanes, renames: Bool, decision: Decision }
 
 // A slow model of a result, from the ticket's words. Each lane has a name, a status and a column.

@@ -6,6 +6,7 @@ import ./timing { Column, Thousandths }
 
 pub type Lane = Int where 1 <= it <= 255
 
+// The messages that refuse a form's name and a ruling's both quote this limit.
 pub type Athlete = Text where not it.is_blank() and it.size <= 400
 
 // Who is in a lane.
@@ -139,13 +140,15 @@ pub fn rank(runs: [Run]) -> List<Standing> {
     .map(run => Standing { run, place: place_of(run, runs) })
 }
 
-pub spec fn has_distinct_lanes(runs: [Run]) -> Bool {
+// A result has to satisfy `has_each_lane_once` and `times_follow_columns`. These two say the same
+// of runs that aren't ranked yet, and `ranks_make_a_result` carries them over to the ranked lines.
+pub spec fn runs_have_each_lane_once(runs: [Run]) -> Bool {
   every at, run in runs {
     every earlier in 0..at { runs[earlier].entry.lane != run.entry.lane }
   }
 }
 
-pub spec fn has_times_in_order(runs: [Run]) -> Bool {
+pub spec fn run_times_follow_columns(runs: [Run]) -> Bool {
   every a in runs {
     every b in runs {
       if (a.outcome, b.outcome) is (:finished(x), :finished(y)) and x.column <= y.column {
@@ -157,8 +160,8 @@ pub spec fn has_times_in_order(runs: [Run]) -> Bool {
 
 pub proof fn ranks_make_a_result(standings: [Standing], runs: [Run]) {
   require is_permutation(standings.map(standing => standing.run), runs)
-  claim if has_distinct_lanes(runs) { has_each_lane_once(standings) }
-  claim if has_times_in_order(runs) { times_follow_columns(standings) }
+  claim if runs_have_each_lane_once(runs) { has_each_lane_once(standings) }
+  claim if run_times_follow_columns(runs) { times_follow_columns(standings) }
 }
 
 // What an athlete would protest, whatever formula gives the places.
