@@ -2,15 +2,15 @@
 import error
 import server/http { Request, Response, Staff }
 import server/verbs { Verbs }
-import ./evidence
 import ./gray_png
+import ./kept_scans
 import ./scans { RaceNumber, Scan }
 import ./state { database }
 
 const max_pixels = 10_000_000
 
 pub fn add_routes(edit router: http.Router<Text>) {
-  router.with(evidence.examining, group => group.read("GET /races/:number/picture", show))
+  router.with(kept_scans.examining, group => group.read("GET /races/:number/picture", show))
 }
 
 // Both ends are included.
@@ -31,7 +31,7 @@ fn show(
   http.bytes(
     200,
     "image/png",
-    evidence.examine(request, number, scan => picture_of(scan, from, to)),
+    kept_scans.examine(request, number, scan => picture_of(scan, from, to)),
   )
 }
 

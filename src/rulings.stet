@@ -5,8 +5,8 @@ import server/http { Request, Response, Staff }
 import server/saved_state { Tx }
 import server/verbs { Verbs }
 import ./amending { Items, Timeline }
-import ./evidence
 import ./going_back
+import ./kept_scans
 import ./ranking { Lane, Standing }
 import ./results
 import ./scans { RaceNumber }
@@ -16,7 +16,7 @@ import ./state { database, Reason, Ruling, State }
 const max_ruling_bytes = 1 << 20
 
 pub fn add_routes(edit router: http.Router<Text>) {
-  options = http.Options { ..evidence.examining, max_body: max_ruling_bytes }
+  options = http.Options { ..kept_scans.examining, max_body: max_ruling_bytes }
   router.with(options, group => group.write("POST /races/:number/rulings", rule))
 }
 
@@ -130,7 +130,7 @@ fn unread_lane(lane: Lane) -> error.Error {
 // Only a column needs the scan, so other rulings work while it's lost.
 fn timeline_for(request: Request, number: RaceNumber, items: Items) -> Timeline? {
   if not amending.needs_timeline(items) { return none }
-  evidence.examine(request, number, scan => Timeline {
+  kept_scans.examine(request, number, scan => Timeline {
     timebase: scan.timebase,
     columns: scan.columns,
   })
