@@ -1,4 +1,6 @@
-// Reads the results page again whenever the server says that a race has been resolved or ruled on.
+// Keeps an open results page up to date. It reads the page again on a timer, and whenever the
+// server says that a race has been resolved or ruled on. While reads fail, it shows the
+// sign "Out of date".
 const selector = "main#photo-finish-results"; // No other site's page has this.
 
 // Together these are under 90 seconds, which is as long as old results may go without the sign.

@@ -110,10 +110,10 @@ fn race_table(race: RaceView) -> Html {
 
   lines = race.results
   var rows: Html = ""
-  for at, lane in lines {
-    invariant rows.text().bytes == lines[..at].flat_map(line => row_markup(line, lines))
+  for at, line in lines {
+    invariant rows.text().bytes == lines[..at].flat_map(done => row_markup(done, lines))
 
-    rows.add(lane_row(lane, lines))
+    rows.add(row_of(line, lines))
   }
 
   mark: Html = if race.revision > 0 { "<small> Judges' ruling</small>" } else { "" }
@@ -126,16 +126,16 @@ fn race_table(race: RaceView) -> Html {
     """
 }
 
-fn lane_row(lane: LaneView, all: [LaneView]) -> Html {
-  claim result.text().bytes == row_markup(lane, all)
+fn row_of(line: LaneView, all: [LaneView]) -> Html {
+  claim result.text().bytes == row_markup(line, all)
 
-  place = lane.place.map(number => if lane.dead_heat { "={number}" } else { "{number}" }) else ""
-  time = lane.time else mark_for(lane.status)
+  place = line.place.map(number => if line.dead_heat { "={number}" } else { "{number}" }) else ""
+  time = line.time else mark_for(line.status)
 
   // Where official times are equal, the thousandths explain the order.
-  is_close = all.count(other => other.time == lane.time) > 1
-  detail = if is_close and lane.raw_time is some(raw) { "({raw})" } else { "" }
-  "<tr><td>{place}</td><td>{lane.lane}</td><td>{lane.athlete}</td><td>{time}</td><td>{detail}</td></tr>"
+  is_close = all.count(other => other.time == line.time) > 1
+  detail = if is_close and line.raw_time is some(raw) { "({raw})" } else { "" }
+  "<tr><td>{place}</td><td>{line.lane}</td><td>{line.athlete}</td><td>{time}</td><td>{detail}</td></tr>"
 }
 
 // What stands in place of a time.
