@@ -11,10 +11,17 @@ type NearColumn = Int where -1 <= it <= 6
 type Decision = nothing | column(NearColumn) | status(RuledStatus)
 data Change { lane: FewLanes, renames: Bool, decision: Decision }
 
-// A slow model of a result, from the ticket's words. Each lane has a name, a status and a column.
-type Sheet = Map<Int, (Text, Text, Int?)>
+// A slow model of a result, from README.md's words on rulings. It has what's written for each lane.
+type Sheet = Map<Int, Written>
+data Written { athlete: Text, status: Text, column: Int? }
 
-// Returns why the ticket refuses this ruling, if it does.
+// A line of a result, as both the model and the code can give it.
+data Line { place: Int?, lane: Int, written: Written, time: Int? }
+
+// A result, as the code has it and as the model does.
+data Revision { standings: List<Standing>, sheet: Sheet }
+
+// Returns why this ruling should be refused, if it should.
 fn refusal_of(sheet: Sheet, items: [Item]) -> Str? {
   decided = items.filter(item => item.column is not none or item.status is not none)
   if items.any(
@@ -24,7 +31,9 @@ fn refusal_of(sheet: Sheet, items: [Item]) -> Str? {
   }
 
   if items.any(item => item.column is some(-1 | 6)) { return "bad_column" }
-  if sheet.any((lane, line) => line.1 == "unread" and not decided.any(item => item.lane == lane)) {
+  if sheet.any(
+    (lane, written) => written.status == "unread" and not decided.any(item => item.lane == lane)
+  ) {
     return "unread"
   }
 
@@ -32,34 +41,33 @@ fn refusal_of(sheet: Sheet, items: [Item]) -> Str? {
 }
 
 fn write_on(edit sheet: Sheet, item: Item) {
-  edit line = sheet.get_or_insert(item.lane, ("", "", none))
-  if item.athlete is some(name) { line.0 = name.replace(" ", "") }
-  if item.status is some(status) { line = (line.0, status.name, none) }
-  if item.column is some(column) { line = (line.0, "finished", column) }
+  edit written = sheet.get_or_insert(item.lane, Written { athlete: "", status: "", column: none })
+  if item.athlete is some(name) { written.athlete = name.replace(" ", "") }
+  if item.status is some(status) {
+    written = Written { ..written, status: status.name, column: none }
+  }
+
+  if item.column is some(column) { written = Written { ..written, status: "finished", column } }
 }
 
-// Returns each line's place, lane, name, status, column and time, in order.
-fn lines_of(sheet: Sheet) -> List<(Int?, Int, Text, Text, Int?, Int?)> {
-  times = sheet.filter_map((_, line) => line.2.map(column => 9_700 + (column + 1) / 2))
-  sheet
-    .map((lane, line) => {
-      time = line.2.map(column => 9_700 + (column + 1) / 2)
-      (
-        time.map(own => 1 + times.count(other => other < own)),
-        lane,
-        copy line.0,
-        copy line.1,
-        line.2,
-        time,
-      )
-    })
-    .sorted_by(line => (line.0 else 1_000, line.1))
+fn Written.time(self) -> Int? { @column.map(column => 9_700 + (column + 1) / 2) }
+
+// Returns the model's lines, in order.
+fn lines_of(sheet: Sheet) -> List<Line> {
+  times = sheet.filter_map((_, written) => written.time())
+  lines = sheet.map((lane, written) => {
+    place = written.time().map(own => 1 + times.count(other => other < own))
+    Line { place, lane, written, time: written.time() }
+  })
+
+  lines.sorted_by(line => (line.place else 1_000, line.lane))
 }
 
-fn line_of(standing: Standing) -> (Int?, Int, Text, Text, Int?, Int?) {
+fn line_of(standing: Standing) -> Line {
   Standing { run, place } = standing
-  status = "{run.outcome}".trim_prefix(":").cut('(').0
-  (place, run.entry.lane, run.entry.athlete, status, run.crossing()?.column, run.crossing()?.time)
+  (status, _) = "{run.outcome}".trim_prefix(":").cut('(')
+  written = Written { athlete: run.entry.athlete, status, column: run.crossing()?.column }
+  Line { place, lane: run.entry.lane, written, time: run.crossing()?.time }
 }
 
 fn items_of(changes: [Change], turn: Int) -> List<Item> {
@@ -91,8 +99,8 @@ test "any series of rulings agrees with a plain model" (
   lanes: List<Lane> = [3, 2]
   var standings =
     ranking.rank(lanes.map(lane => Run { entry: Entry { lane, athlete: "Ann" }, outcome }))
-  var sheet: Sheet = Map.of(lanes, lane => (lane, ("Ann", status, none)))
-  var revisions: List<(List<Standing>, Sheet)> = [(standings, sheet)]
+  var sheet: Sheet = Map.of(lanes, lane => (lane, Written { athlete: "Ann", status, column: none }))
+  var revisions: List<Revision> = [Revision { standings, sheet }]
   for turn, (first, second, third, appeal) in rulings {
     items = items_of([first, second else first, third else first], turn)
     known = if items.any(item => item.column is not none) { timeline } else { none }
@@ -103,22 +111,22 @@ test "any series of rulings agrees with a plain model" (
       none => {
         standings = apply(standings, items, known)
         for item in items { write_on(edit sheet, item) }
-        revisions.push((standings, sheet))
+        revisions.push(Revision { standings, sheet })
       }
     }
 
     expect standings.map(line_of) == lines_of(sheet)
 
     if revisions.size == 1 { continue }
-    (earlier, earlier_sheet) = revisions[(appeal else continue) % (revisions.size - 1)]
-    if earlier_sheet.any((_, line) => line.1 == "unread") {
-      expect going_back.apply(standings, earlier) fails :unread(_)
-    } else if earlier_sheet.size < sheet.size {
-      expect going_back.apply(standings, earlier) fails :removed(_)
+    earlier = revisions[(appeal else continue) % (revisions.size - 1)]
+    if earlier.sheet.any((_, written) => written.status == "unread") {
+      expect going_back.apply(standings, earlier.standings) fails :unread(_)
+    } else if earlier.sheet.size < sheet.size {
+      expect going_back.apply(standings, earlier.standings) fails :removed(_)
     } else {
-      standings = going_back.apply(standings, earlier)
-      sheet = earlier_sheet
-      revisions.push((standings, sheet))
+      standings = going_back.apply(standings, earlier.standings)
+      sheet = earlier.sheet
+      revisions.push(Revision { standings, sheet })
     }
 
     expect standings.map(line_of) == lines_of(sheet)

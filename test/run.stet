@@ -98,43 +98,50 @@ fn check_largest_picture(judge: web.Client) {
   if rows[rows.size - 10][width - 266..width - 264] != [150, 40] { panic("the picture is wrong") }
 }
 
-fn rule(judge: web.Client, revision: Int, items: [Text]) -> Result {
-  body =
-    "\{\"revision\":{revision},\"reason\":\"{"r".repeat(1_000)}\",\"lanes\":[{items.join(",")}]\}"
+// `decision` is the JSON of the ruling's `lanes` or `back_to`. Its reason is the longest allowed.
+fn send_ruling(judge: web.Client, revision: Int, decision: Str) -> web.Response {
+  body = "\{\"revision\":{revision},\"reason\":\"{"r".repeat(1_000)}\",{decision}\}"
   post = web.Request { method: "POST", body: :bytes("application/json", body), timeout: 120s }
-  json.decode<Result>(judge.request("/races/1/rulings", post).body)
+  judge.request("/races/1/rulings", post)
 }
+
+// Returns the new result, in which everyone has to have a time.
+fn rule(judge: web.Client, revision: Int, decision: Str) -> Result {
+  json.decode<Result>(send_ruling(judge, revision, decision).body)
+}
+
+fn amending(items: [Text]) -> Text { "\"lanes\":[{items.join(",")}]" }
 
 // The first ruling reverses the order, and the rest only make the history long.
 fn check_largest_rulings(judge: web.Client) {
   name = `\u0062`.repeat(400)
-  result = rule(judge, 0, List.filled_by(lanes, at => {
+  items = List.filled_by(lanes, at => {
     "\{\"lane\":{at + 1},\"athlete\":\"{name}\",\"column\":{columns - lanes + at}\}"
-  }))
+  })
 
+  result = rule(judge, 0, amending(items))
   if result.results.size != lanes { panic("the ruling lost a lane") }
   for index, line in result.results {
     if line.place != index + 1 or line.lane != index + 1 { panic("the ruling's order is wrong") }
   }
 
-  for revision in 1..1_000 { _ = rule(judge, revision, [`{"lane":1,"athlete":"Ann"}`]) }
+  for revision in 1..1_000 {
+    _ = rule(judge, revision, amending([`{"lane":1,"athlete":"Ann"}`]))
+  }
+
   reply = judge.request("/races/1/history", web.Request { max_body: 200 << 20, timeout: 120s })
   if json.decode<History>(reply.body).revisions.size != 1_001 { panic("a revision is missing") }
 }
 
 fn check_going_back(judge: web.Client, uploaded: Result) {
-  body = "\{\"revision\":1000,\"reason\":\"{"r".repeat(1_000)}\",\"back_to\":0\}"
-  post = web.Request { method: "POST", body: :bytes("application/json", body), timeout: 120s }
-  if json.decode<Result>(judge.request("/races/1/rulings", post).body) != uploaded {
+  if rule(judge, 1_000, `"back_to":0`) != uploaded {
     panic("going back didn't give the upload's result")
   }
 }
 
 fn check_voiding(judge: web.Client) {
   items = List.filled_by(lanes, at => "\{\"lane\":{at + 1},\"status\":\"void\"\}")
-  body = "\{\"revision\":1001,\"reason\":\"Wrong clock\",\"lanes\":[{items.join(",")}]\}"
-  post = web.Request { method: "POST", body: :bytes("application/json", body), timeout: 120s }
-  _ = judge.request("/races/1/rulings", post)
+  _ = send_ruling(judge, 1_001, amending(items))
   if judge.request("/", web.Request {}).body.utf8()?.count("<td>Void</td>") != lanes {
     panic("the page doesn't show every lane as void")
   }
