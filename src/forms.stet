@@ -38,11 +38,6 @@ pub spec fn asks_for_hand(fields: multipart.Fields) -> Bool {
   any (name, text) in fields.all { name == "read" and text == "by_hand" }
 }
 
-pub proof fn any_order_names_lanes(fields: multipart.Fields, entries: [Entry], reordered: [Entry]) {
-  require names_lanes(fields, entries), is_permutation(reordered, entries)
-  claim names_lanes(fields, reordered)
-}
-
 // A form whose race and lanes have been read. Its file and its `read` are only checked when they're
 // asked for. If both are bad, a form that may be a repeat is refused for `read`, and any other for
 // its file.

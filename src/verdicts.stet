@@ -59,11 +59,6 @@ pub fn of_form(form: Form) -> Verdict {
   claim if succeeds { is_result_of(form.parts, result.race, result.standings) }
 
   standings = judge(form.race, form.file(), form.entries, form.is_by_hand())
-  proof forms.any_order_names_lanes(
-    form.parts.fields,
-    form.entries,
-    standings.map(standing => standing.run.entry),
-  )
   Verdict { race: form.race, standings }
 }
 
